@@ -1,0 +1,81 @@
+// Reactions as they're written, such as "HSO3- = H+ + SO3-2", and the rule that charges balance.
+
+pub type Charge = Int where -9 <= it <= 9
+pub type Count = Int where 1 <= it <= 99
+
+// Some number of one species. The name includes the charge, as in "SO3-2".
+pub data Term { count: Count, name: Text, charge: Charge }
+
+pub type Reaction { pub readonly left: List<Term>, pub readonly right: List<Term> }
+  // No other module can build one, so an unbalanced reaction can't get any further than this.
+  claim net_charge(@left) == net_charge(@right)
+
+pub type Problem = not_a_species(Text) | bad_term(Text) | no_equals | unbalanced(Int, Int)
+
+pub fn Problem.message(self) -> Text {
+  match self {
+    :not_a_species(word) => "\"{word}\" isn't a species: write one like Na+, SO3-2 or B(OH)3"
+    :bad_term(term) => "\"{term}\" isn't a species with an optional count from 1 to 99, as in 2 Na+"
+    :no_equals => "a reaction needs one = between its two sides"
+    :unbalanced(left, right) =>
+      "the charges don't balance: {left} on the left and {right} on the right"
+  }
+}
+
+pub spec fn net_charge(terms: [Term]) -> Int { terms.sum(term => term.count * term.charge) }
+
+pub fn Reaction.new(take left: List<Term>, take right: List<Term>) -> Reaction {
+  claim fails == (net_charge(old left) != net_charge(old right))
+  claim if succeeds { result.left == old left and result.right == old right }
+
+  left_charge = left.sum(term => term.count * term.charge)
+  right_charge = right.sum(term => term.count * term.charge)
+  if left_charge != right_charge { fail Problem.unbalanced(left_charge, right_charge) }
+  Reaction { left, right }
+}
+
+pub fn parse(text: Str) -> Reaction {
+  [left, right] = text.split('=').list() else fail Problem.no_equals
+  Reaction(parse_side(left), parse_side(right))
+}
+
+// Reads what an uncharged substance dissolves into, such as "2 Na+ + SO3-2 + 7 H2O".
+pub fn parse_products(text: Str) -> Reaction { Reaction([], parse_side(text)) }
+
+// Only a plus that stands alone separates two terms, since one that ends a word is a charge.
+fn parse_side(text: Str) -> List<Term> {
+  var terms = List<Term>()
+  for words in text.words().list().split_where(word => word == "+") {
+    terms.push(parse_term(words))
+  }
+
+  terms
+}
+
+fn parse_term(words: [Str]) -> Term {
+  if words is [species] { return parse_species(species) }
+  [digits, species] = words else fail Problem.bad_term(words.join(" "))
+  number = digits.parse_digits(10) else fail Problem.bad_term(words.join(" "))
+  count = Count.of(number) else fail Problem.bad_term(words.join(" "))
+  Term { ..parse_species(species), count }
+}
+
+const name_start = ascii_set_where(c => c.is_letter() or c is '(' | '[')
+const name_rest = ascii_set_where(c => c.is_letter() or c.is_digit() or "()[]_".has(c))
+
+// The size of a charge follows its sign, so NH4+ has one charge and Ca+2 has two.
+pub fn parse_species(word: Str) -> Term {
+  first = word.get(0) else fail Problem.not_a_species(word)
+  if not name_start.has(first) { fail Problem.not_a_species(word) }
+  end = word.bytes.skip(0, name_rest)
+  charge: Charge = match word.bytes[end..] {
+    [] => 0
+    ['+'] => 1
+    ['-'] => -1
+    ['+', digit] if digit is '2'..='9' => Int(digit - '0')
+    ['-', digit] if digit is '2'..='9' => -Int(digit - '0')
+    else => fail Problem.not_a_species(word)
+  }
+
+  Term { count: 1, name: word, charge }
+}
