@@ -1,0 +1,33 @@
+// The layout that tables and recipes share: a "key: value" on each line, and comments after #.
+import unicode
+
+pub data Entry { line: Int, key: Text, value: Text }
+
+// Why a file is refused. There's no line if the mistake is something that the whole file lacks.
+pub data Mistake { line: Int?, message: Text }
+
+pub fn Entry.mistake(self, take message: Text) -> Mistake { Mistake { line: @line, message } }
+
+pub fn parse(text: Str) -> List<Entry> {
+  var entries = List<Entry>()
+  for index, whole_line in text.lines() {
+    line = index + 1
+    (content, _) = whole_line.cut('#')
+    if content.is_blank() { continue }
+    (key, some(value)) = content.cut(':')
+      else fail Mistake { line, message: "expected a name, a colon and a value" }
+    entries.push(Entry { line, key: key_of(key), value: value.trim() })
+  }
+
+  entries
+}
+
+// Names that differ only in capitals or spacing have the same key.
+pub fn key_of(name: Str) -> Text { unicode.name_key(name.words().list().join(" ")) }
+
+test "comments, blank lines, capitals and spacing are ignored" {
+  expect parse("# A note\r\n\r\n  Sodium   Sulfite : 45 g  # anhydrous\r\n")
+    == [Entry { line: 3, key: "sodium sulfite", value: "45 g" }]
+}
+
+expect parse("a: 1\nmetol 3 g") fails Mistake { line: some(2), .. }
