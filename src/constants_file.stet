@@ -152,8 +152,9 @@ fn read_substance(
   products: Str,
   take pks: List<F64>,
 ) -> Substance {
-  if name.is_empty() or name.has(':') or name.chars.any(c => c.is_unsafe_to_print()) {
-    fail entry.mistake("a name can't be blank, or hold a colon or a control character")
+  entries.check_name(entry, name)
+  if name.has(':') {
+    fail entry.mistake("a name can't hold a colon, since a recipe couldn't use it")
   }
 
   if known.substance(name) is not none { fail entry.mistake("\"{name}\" is listed twice") }

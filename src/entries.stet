@@ -22,6 +22,13 @@ pub fn parse(text: Str) -> List<Entry> {
   entries
 }
 
+// Names are printed in reports, so they mustn't be able to control the terminal.
+pub fn check_name(entry: Entry, name: Str) {
+  if name.is_empty() or name.chars.any(c => c.is_unsafe_to_print()) {
+    fail entry.mistake("a name can't be blank, or hold a tab or another control character")
+  }
+}
+
 // Names that differ only in capitals or spacing have the same key.
 pub fn key_of(name: Str) -> Text { unicode.name_key(name.words().list().join(" ")) }
 

@@ -1,0 +1,28 @@
+// A made-up table for the tests. Its round numbers give answers that can be worked out by hand.
+import ./constants { Constants }
+import ./constants_file
+
+pub const table_text = """
+  temperatures: 0 20 40
+  max concentration: 10
+  max ionic strength: 6
+  components: Na+ K+ Cl- Ac- CO3-2
+
+  acid: H2O = H+ + OH-         | 15 14 13.5
+  acid: HAc = H+ + Ac-         | 5 5 5
+  acid: HCO3- = H+ + CO3-2     | 10 10 10
+  acid: CO2 + H2O = H+ + HCO3- | 6 6 6
+
+  chemical: acid    | 100 | H+ + Cl-
+  chemical: lye     | 100 | Na+ + OH-
+  chemical: vinegar | 100 | HAc
+  chemical: acetate | 100 | Na+ + Ac-
+  chemical: potash  | 100 | 2 K+ + CO3-2
+
+  solid: sylvite     | 100 | K+ + Cl-               | 1 0 -1
+  solid: baking soda | 100 | Na+ + HCO3-            | 1 0.5 0
+  solid: soda        | 100 | 2 Na+ + CO3-2          | -0.5 -0.5 -0.5
+  solid: soda ice    | 300 | 2 Na+ + CO3-2 + 10 H2O | 1 0 -1
+  """
+
+pub fn known() -> Constants { constants_file.parse(table_text) }
