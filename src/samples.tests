@@ -1,6 +1,7 @@
 // A made-up table for the tests. Its round numbers give answers that can be worked out by hand.
 import ./constants { Constants }
 import ./constants_file
+import ./recipes { Recipe }
 
 pub const table_text = """
   temperatures: 0 20 40
@@ -26,3 +27,8 @@ pub const table_text = """
   """
 
 pub fn known() -> Constants { constants_file.parse(table_text) }
+
+// A litre with these lines in it, such as "lye: 1 g, acid: 2 g". 100 g of most is a mole.
+pub fn recipe(known: Constants, lines: Str) -> Recipe {
+  recipes.parse("recipe: Test\nwater to make: 1 L\n{lines.replace(",", "\n")}", known)[0]
+}

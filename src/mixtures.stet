@@ -1,0 +1,92 @@
+// One solution at one temperature, and what it means for it to be in equilibrium. Nothing here
+// depends on how the solver finds that state.
+import ./constants { Celsius, Constants, Formula, proton }
+import ./linear
+
+// A substance that can form, in terms of just the components that the solution has.
+pub data Member {
+  position: Size,  // Where it's listed in the table.
+  charge: F64,
+  counts: List<F64>,
+  ln_k: F64,
+}
+
+pub data Mixture {
+  totals: List<F64>,      // The mol/L of each component, beginning with H+.
+  species: List<Member>,  // The components come first.
+}
+
+// A proposed state. Concentrations are worked out from it, so they always meet the table's
+// constants.
+pub data State { ln_activities: List<F64> }
+
+pub const ln_10 = 10.0.ln()
+
+// `totals` has the mol/L of each of the table's components.
+pub fn Mixture.new(known: Constants, totals: [F64], temperature: Celsius) -> Mixture {
+  require known.coldest() <= temperature <= known.warmest()
+
+  var present = List<Size>(), species = List<Member>()
+  for position, total in totals {
+    if position == proton or total > 0.0 { present.push(position) }
+  }
+
+  for position, each in known.species {
+    if not can_form(each.formula, totals) { continue }
+    counts = present.map(i => F64(each.formula.counts[i]))
+    ln_k = ln_10 * known.log_k(each.formula, temperature)
+    species.push(Member { position, charge: F64(each.charge), counts, ln_k })
+  }
+
+  Mixture { totals: present.map(i => totals[i]), species }
+}
+
+fn can_form(formula: Formula, totals: [F64]) -> Bool {
+  for i, count in formula.counts {
+    if count != 0 and i != proton and totals[i] == 0.0 { return false }
+  }
+
+  true
+}
+
+pub fn Member.ln_activity(self, state: State) -> F64 {
+  @ln_k + linear.dot(@counts, state.ln_activities)
+}
+
+pub fn State.ph(self) -> F64 { -@ln_activities[proton] / ln_10 }
+
+// The mol/L of each species.
+pub fn Mixture.concentrations(self, state: State) -> List<F64> {
+  @species.map(species => species.ln_activity(state).exp())
+}
+
+// How far a state may be from exact, as a share of the amounts involved.
+const tolerance = 1e-8
+
+// Each test is written so that a NaN fails it.
+pub fn Mixture.is_consistent(self, state: State) -> Bool {
+  concentrations = @concentrations(state)
+  @conserves_components(concentrations) and @is_neutral(concentrations)
+}
+
+fn Mixture.conserves_components(self, concentrations: [F64]) -> Bool {
+  for component, total in @totals {
+    var terms: List<F64> = [-total]
+    for i, species in @species { terms.push(species.counts[component] * concentrations[i]) }
+    if not cancels(terms, 0.0) { return false }
+  }
+
+  true
+}
+
+// The solver balances protons and never looks at the net charge, so this is a second opinion.
+fn Mixture.is_neutral(self, concentrations: [F64]) -> Bool {
+  charges = List.filled_by(@species.size, i => @species[i].charge * concentrations[i])
+  cancels(charges, @totals.sum(total => total.abs()))
+}
+
+// `scale` is the size of any other amounts whose rounding errors end up in these terms.
+fn cancels(terms: [F64], scale: F64) -> Bool {
+  size = scale + terms.sum(term => term.abs())
+  size.is_finite() and terms.sum().abs() <= tolerance * size
+}
