@@ -14,11 +14,15 @@ pub data Member {
 pub data Mixture {
   totals: List<F64>,      // The mol/L of each component, beginning with H+.
   species: List<Member>,  // The components come first.
+  solids: List<Member>,
 }
 
 // A proposed state. Concentrations are worked out from it, so they always meet the table's
 // constants.
-pub data State { ln_activities: List<F64> }
+pub data State {
+  ln_activities: List<F64>,  // One for each component.
+  solid_amounts: List<F64>,  // One for each solid, in moles for each litre of the solution.
+}
 
 pub const ln_10 = 10.0.ln()
 
@@ -26,7 +30,7 @@ pub const ln_10 = 10.0.ln()
 pub fn Mixture.new(known: Constants, totals: [F64], temperature: Celsius) -> Mixture {
   require known.coldest() <= temperature <= known.warmest()
 
-  var present = List<Size>(), species = List<Member>()
+  var present = List<Size>(), species = List<Member>(), solids = List<Member>()
   for position, total in totals {
     if position == proton or total > 0.0 { present.push(position) }
   }
@@ -38,7 +42,14 @@ pub fn Mixture.new(known: Constants, totals: [F64], temperature: Celsius) -> Mix
     species.push(Member { position, charge: F64(each.charge), counts, ln_k })
   }
 
-  Mixture { totals: present.map(i => totals[i]), species }
+  for position, solid in known.solids {
+    if not can_form(solid.formula, totals) { continue }
+    counts = present.map(i => F64(solid.formula.counts[i]))
+    ln_k = ln_10 * known.log_k(solid.formula, temperature)
+    solids.push(Member { position, charge: 0.0, counts, ln_k })
+  }
+
+  Mixture { totals: present.map(i => totals[i]), species, solids }
 }
 
 fn can_form(formula: Formula, totals: [F64]) -> Bool {
@@ -49,6 +60,8 @@ fn can_form(formula: Formula, totals: [F64]) -> Bool {
   true
 }
 
+// For a solid, this is 0 when the liquid is just saturated with it, and less if more could
+// dissolve.
 pub fn Member.ln_activity(self, state: State) -> F64 {
   @ln_k + linear.dot(@counts, state.ln_activities)
 }
@@ -66,13 +79,16 @@ const tolerance = 1e-8
 // Each test is written so that a NaN fails it.
 pub fn Mixture.is_consistent(self, state: State) -> Bool {
   concentrations = @concentrations(state)
-  @conserves_components(concentrations) and @is_neutral(concentrations)
+  @conserves_components(concentrations, state.solid_amounts)
+    and @is_neutral(concentrations)
+    and @has_right_solids(state)
 }
 
-fn Mixture.conserves_components(self, concentrations: [F64]) -> Bool {
+fn Mixture.conserves_components(self, concentrations: [F64], solid_amounts: [F64]) -> Bool {
   for component, total in @totals {
     var terms: List<F64> = [-total]
     for i, species in @species { terms.push(species.counts[component] * concentrations[i]) }
+    for i, solid in @solids { terms.push(solid.counts[component] * solid_amounts[i]) }
     if not cancels(terms, 0.0) { return false }
   }
 
@@ -83,6 +99,19 @@ fn Mixture.conserves_components(self, concentrations: [F64]) -> Bool {
 fn Mixture.is_neutral(self, concentrations: [F64]) -> Bool {
   charges = List.filled_by(@species.size, i => @species[i].charge * concentrations[i])
   cancels(charges, @totals.sum(total => total.abs()))
+}
+
+// A solid is either there and just saturates the liquid, or is absent and has no need to form.
+fn Mixture.has_right_solids(self, state: State) -> Bool {
+  for i, solid in @solids {
+    amount = state.solid_amounts[i]
+    saturation = solid.ln_activity(state)
+    is_saturated = amount > 0.0 and saturation.abs() <= tolerance
+    is_dissolved = amount == 0.0 and saturation <= tolerance
+    if not (is_saturated or is_dissolved) { return false }
+  }
+
+  true
 }
 
 // `scale` is the size of any other amounts whose rounding errors end up in these terms.

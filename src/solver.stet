@@ -3,6 +3,10 @@
 // The unknowns are the logs of the components' activities. The equilibrium is the lowest point of a
 // convex function of those, whose slope is the error in each component's balance. So Newton's
 // method with short enough steps gets there from any start.
+//
+// Each solid is a wall in that search, since the liquid can't be more than saturated with it. A
+// step that reaches a wall adds that solid, and later steps run along it. When they settle, a solid
+// whose amount has come out negative is removed, and the search goes on.
 import ./constants { proton }
 import ./linear { Matrix }
 import ./mixtures { Member, Mixture, State, ln_10 }
@@ -22,23 +26,47 @@ pub fn solve(mixture: Mixture) -> State? {
 }
 
 fn search(mixture: Mixture) -> State? {
-  var state = first_guess(mixture)
+  var state = first_guess(mixture), present = List<Int>()
   for _ in 0..max_steps {
-    changes = newton_step(mixture, state)
-    if not changes.all(change => change.is_finite()) { return none }
-    largest = changes.map(change => change.abs()).max() else panic("there's always H+")
-    if largest <= precision { return state }
-
-    // However large the full step is, this much of it is sure to go downhill.
-    length = largest.log1p() / largest
-    for i in 0..mixture.totals.size { state.ln_activities[i] += length * changes[i] }
+    step = newton_step(mixture, state, present)
+    if not step.species_changes.all(change => change.is_finite()) { return none }
+    largest = step.species_changes.map(change => change.abs()).max() else panic("there's always H+")
+    if largest > precision {
+      // However large the full step is, this much of it is sure to go downhill.
+      advance(mixture, edit state, edit present, step, largest.log1p() / largest)
+    } else if most_negative(step.present_amounts) is some(at) {
+      present.remove(at)
+    } else {
+      for at, solid in present { state.solid_amounts[solid] = step.present_amounts[at] }
+      return state
+    }
   }
 
   none
 }
 
-// Starts at pH 7, with no species above what the recipe could supply. An amount that's too low is
-// mended in one step, but one that's too high only halves with each.
+fn most_negative(amounts: [F64]) -> Int? {
+  at = try amounts.find_min_by(amount => amount)
+  if amounts[at] < 0.0 { at } else { none }
+}
+
+// Goes `length` of the way along a step. If a solid saturates sooner, it stops there and adds it.
+fn advance(mixture: Mixture, edit state: State, edit present: List<Int>, step: Step, length: F64) {
+  var allowed = length, first_saturated: Int? = none
+  for i, change in step.solid_changes {
+    room = max(-mixture.solids[i].ln_activity(state), 0.0)
+    if change * allowed > room {
+      allowed = room / change
+      first_saturated = i
+    }
+  }
+
+  for i in 0..mixture.totals.size { state.ln_activities[i] += allowed * step.species_changes[i] }
+  if first_saturated is some(solid) { present.push(solid) }
+}
+
+// Starts at pH 7, with no solid past saturation and no species above what the recipe could supply.
+// An amount that's too low is mended in one step, but one that's too high only halves with each.
 fn first_guess(mixture: Mixture) -> State {
   ln_totals = List.filled_by(mixture.totals.size, i => if i == proton {
     -7.0 * ln_10
@@ -46,7 +74,12 @@ fn first_guess(mixture: Mixture) -> State {
     mixture.totals[i].ln()
   })
 
-  var state = State { ln_activities: ln_totals }
+  var state = State {
+    ln_activities: ln_totals,
+    solid_amounts: List.filled(mixture.solids.size, 0.0),
+  }
+
+  for solid in mixture.solids { lower_to(edit state, solid, 0.0) }
   for species in mixture.species {
     for i in proton + 1..ln_totals.size {
       if species.counts[i] > 0.0 { lower_to(edit state, species, ln_totals[i]) }
@@ -66,20 +99,34 @@ fn lower_to(edit state: State, member: Member, ln_limit: F64) {
   }
 }
 
-// Returns how much the log of each species' concentration should change.
-//
-// Concentrations span dozens of powers of ten, and in terms of the table's components the small
-// ones would be lost in rounding. So the balances are rewritten in terms of the most plentiful
-// species, where each is about as large as the species that it's named for.
-fn newton_step(mixture: Mixture, state: State) -> List<F64> {
-  concentrations = mixture.concentrations(state)
-  by_amount = List.filled_by(concentrations.size, i => i).sorted_by(i => -concentrations[i])
-  var rows = mixture.species.map(species => species.counts)
-  linear.change_basis(edit rows, by_amount)
+data Step {
+  species_changes: List<F64>,  // In the log of each concentration.
+  solid_changes: List<F64>,    // In the log of each saturation.
+  present_amounts: List<F64>,  // Of the solids that are present, as the balances stand now.
+}
 
+// Concentrations span dozens of powers of ten, and in terms of the table's components the small
+// ones would be lost in rounding. So the balances are rewritten in terms of the solids that are
+// present, and then the most plentiful species. Each balance is then about as large as the species
+// that it's named for, and a solid simply holds whatever is missing from its own.
+//
+// A solid that's a combination of those present, such as another hydrate of one, gets a change of
+// exactly 0. So it's never added beside them, and all that are present fit in the basis.
+fn newton_step(mixture: Mixture, state: State, present: [Int]) -> Step {
+  concentrations = mixture.concentrations(state)
+  first_solid = mixture.species.size
+  by_amount = List.filled_by(first_solid, i => i).sorted_by(i => -concentrations[i])
+  var rows = mixture.species.map(each => each.counts) + mixture.solids.map(each => each.counts)
+  linear.change_basis(edit rows, present.map(solid => first_solid + solid) + by_amount)
+
+  fixed = present.size
   missing = undissolved(rows, mixture.totals, concentrations)
-  direction = linear.solve(slopes(rows, concentrations), missing)
-  rows.map(row => linear.dot(row, direction))
+  direction = linear.solve(slopes(rows, concentrations, fixed), missing[fixed..])
+  Step {
+    species_changes: rows[..first_solid].map(row => linear.dot(row[fixed..], direction)),
+    solid_changes: rows[first_solid..].map(row => linear.dot(row[fixed..], direction)),
+    present_amounts: missing[..fixed],
+  }
 }
 
 // How much of each part of the basis the dissolved species don't account for.
@@ -92,12 +139,12 @@ fn undissolved(rows: Matrix, totals: [F64], concentrations: [F64]) -> List<F64> 
   })
 }
 
-// How each dissolved amount changes with the log of each activity.
-fn slopes(rows: Matrix, concentrations: [F64]) -> Matrix {
-  size = rows[0].size
+// How each dissolved amount changes with the log of each activity, past the first `fixed` columns.
+fn slopes(rows: Matrix, concentrations: [F64], fixed: Int) -> Matrix {
+  size = rows[0].size - fixed
   var matrix = List.filled(size, List.filled(size, 0.0))
   for species, concentration in concentrations {
-    row = rows[species]
+    row = rows[species][fixed..]
     for i, count in row {
       if count == 0.0 { continue }
       for j, other in row { matrix[i][j] += count * other * concentration }

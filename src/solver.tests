@@ -1,3 +1,4 @@
+import random
 import ./constants { Celsius }
 import ./constants_file
 import ./samples
@@ -42,4 +43,105 @@ test "the check rejects a state that's slightly wrong, or not a number" {
 
 test "the check rejects a liquid with a net charge" {
   expect solve(Mixture { ..mixture_of("lye: 1 g"), totals: [0.0, 0.01] }) is none
+}
+
+// The mol/L of each solid that has formed, to four places.
+fn solids_of(lines: Str, temperature: Celsius) -> Text {
+  mixture = mixture_of(lines, temperature)
+  var found = List<Text>()
+  for i, amount in solved(mixture).solid_amounts {
+    name = samples.known().solids[mixture.solids[i].position].name
+    if amount > 0.0 { found.push("{name} {amount.to_fixed(4)}") }
+  }
+
+  found.join(", ")
+}
+
+test "a salt comes out just as far as it's over its solubility" {
+  expect solids_of("sylvite: 99.999 g", 20) == ""
+  expect solids_of("sylvite: 100.01 g", 20) == "sylvite 0.0001"
+  expect solids_of("sylvite: 100 g", 0) == "sylvite 0.6838"  // 1 - √0.1
+}
+
+// (1 - x)(2.5 - x) = 1
+expect solids_of("sylvite: 100 g, acid: 150 g", 20) == "sylvite 0.5000"
+
+// These come from solving [Na+]² [CO3-2] = K by bisection. The lye keeps bicarbonate scarce.
+test "only the less soluble of two hydrates forms" {
+  expect solids_of("soda: 200 g, lye: 10 g", 20) == "soda ice 1.4027"
+  expect solids_of("soda: 200 g, lye: 10 g", 40) == "soda 1.1074"
+}
+
+test "acid changes which solid forms" {
+  expect solids_of("soda: 100 g, vinegar: 5 g", 20).starts_with("soda ice")
+  expect solids_of("soda: 100 g, vinegar: 100 g", 20).starts_with("baking soda")
+  expect solids_of("soda: 100 g, vinegar: 300 g", 20) == ""
+}
+
+test "the check rejects a negative solid, a supersaturated liquid and a solid that would dissolve" {
+  (grams, dissolved, solid) = each((50, 1.0, -0.5), (200, 2.0, 0.0), (100, 0.5, 0.5))
+  mixture = mixture_of("sylvite: {grams} g")
+  state = State {
+    ln_activities: [-7.0 * ln_10, dissolved.ln(), dissolved.ln()],
+    solid_amounts: [solid],
+  }
+
+  expect not mixture.is_consistent(state)
+}
+
+// Six ions with random complexes and salts, many of them competing or made of the same things.
+fn random_table(edit rng: random.Rng) -> Text {
+  var text = """
+    temperatures: 0 40
+    max concentration: 10
+    max ionic strength: 10
+    components: M1+ M2+2 M3+3 A1- A2-2 A3-3
+    acid: H2O = H+ + OH- | 15 13.5
+    """
+  for number in 0..rng.below(12) {
+    (ions, charge) = random_ions(edit rng)
+    partner = if rng.chance(0.5) { ("H+", charge + 1) } else { ("OH-", charge - 1) }
+    name = "X{number}{charge_text(partner.1)}"
+    text += "\ncomplex: {name} = {ions} + {partner.0} | {random_pks(edit rng)}"
+  }
+
+  for number in 0..12 {
+    (ions, charge) = random_ions(edit rng)
+    rest = if charge > 0 { " + {charge} OH-" } else if charge < 0 { " + {-charge} H+" } else { "" }
+    text += "\nsolid: salt {number} | 100 | {ions}{rest} | {random_pks(edit rng)}"
+  }
+
+  text
+}
+
+fn random_ions(edit rng: random.Rng) -> (Text, Int) {
+  (metal, metals) = (rng.between(1, 3), rng.between(1, 2))
+  (anion, anions) = (rng.between(1, 3), rng.between(1, 2))
+  ions = "{metals} M{metal}{charge_text(metal)} + {anions} A{anion}{charge_text(-anion)}"
+  (ions, metals * metal - anions * anion)
+}
+
+fn charge_text(charge: Int) -> Text {
+  sign = if charge > 0 { "+" } else if charge < 0 { "-" } else { "" }
+  if charge.abs() > 1 { "{sign}{charge.abs()}" } else { sign }
+}
+
+// Whole numbers, so that there are ties.
+fn random_pks(edit rng: random.Rng) -> Text {
+  pk = rng.between(-3, if rng.chance(0.3) { 40 } else { 6 })
+  "{pk} {pk + rng.between(-1, 1)}"
+}
+
+test "the solver settles any mixture of competing salts" (seed: u64) {
+  var rng = random.new(seed)
+  known = constants_file.parse(random_table(edit rng))
+  var lines = ""
+  for _ in 0..rng.between(1, 6) {
+    lines += "salt {rng.below(12)}: {rng.between(1, 3) * 10.pow(rng.below(6))} mg\n"
+  }
+
+  totals = samples.recipe(known, lines).totals(1000)
+  for degrees in [0, 15, 40] {
+    expect solve(Mixture(known, totals, Celsius(degrees))) is not none
+  }
 }
