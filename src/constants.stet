@@ -22,6 +22,10 @@ pub data Species { name: Text, charge: Charge, formula: Formula }
 // A solid or another chemical, which can be weighed out for a recipe.
 pub data Substance { name: Text, molar_mass: MolarMass, formula: Formula }
 
+// How the ions' charges weaken each other. It has to be the one that the constants were fitted
+// with.
+pub type ActivityModel = ideal | debye_huckel
+
 // The position of H+ among the components.
 pub const proton = 0
 
@@ -29,6 +33,7 @@ pub data Constants {
   temperatures: Temperatures,  // In rising order.
   max_concentration: F64,      // The mol/L of all the components but H+ together.
   max_ionic_strength: F64,
+  activity: ActivityModel,
   component_count: Size,
   species: List<Species>,  // The components come first.
   solids: List<Substance>,
@@ -54,6 +59,15 @@ pub fn Constants.log_k(self, formula: Formula, temperature: Celsius) -> F64 {
   high = per_kelvin(@temperatures[above])
   share = (per_kelvin(temperature) - low) / (high - low)
   (1.0 - share) * formula.log_k[above - 1] + share * formula.log_k[above]
+}
+
+// The A in log γ = -A z² √I / (1 + 1.5 √I). The curve is fitted to water from 0 to 100 °C.
+pub fn ActivityModel.slope(self, temperature: Celsius) -> F64 {
+  degrees = F64(temperature)
+  match self {
+    :ideal => 0.0
+    :debye_huckel => 0.4913 + 6.08e-4 * degrees + 5.95e-6 * degrees * degrees
+  }
 }
 
 fn per_kelvin(temperature: Celsius) -> F64 { 1.0 / (F64(temperature) + 273.15) }

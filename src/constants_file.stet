@@ -1,6 +1,7 @@
 // Reads a table of constants. README.md describes the format.
 import ./constants {
-  Celsius, Constants, Formula, Listed, MolarMass, Species, Substance, Temperatures, proton,
+  ActivityModel, Celsius, Constants, Formula, Listed, MolarMass, Species, Substance, Temperatures,
+  proton,
 }
 import ./entries { Entry, Mistake }
 import ./reactions { Reaction, Term }
@@ -17,7 +18,7 @@ pub fn parse(text: Str) -> Constants {
   var known = read_settings(lines)
   for entry in lines {
     match entry.key {
-      "temperatures" | "max concentration" | "max ionic strength" | "components" => {}
+      "temperatures" | "max concentration" | "max ionic strength" | "activity" | "components" => {}
       "acid" | "complex" => known.species.push(read_species(known, entry))
       "solid" => known.solids.push(read_solid(known, entry))
       "chemical" => known.chemicals.push(read_chemical(known, entry))
@@ -43,6 +44,7 @@ fn read_settings(lines: [Entry]) -> Constants {
     temperatures,
     max_concentration: read_limit(setting(lines, "max concentration")),
     max_ionic_strength: read_limit(setting(lines, "max ionic strength")),
+    activity: read_activity(setting(lines, "activity")),
     component_count: species.size,
     species,
     solids: [],
@@ -78,6 +80,14 @@ fn read_temperatures(entry: Entry) -> Temperatures {
 fn read_limit(entry: Entry) -> F64 {
   if entry.value.to_float() is some(limit) and limit > 0.0 { return limit }
   fail entry.mistake("the limit has to be a number above 0, in mol/L")
+}
+
+fn read_activity(entry: Entry) -> ActivityModel {
+  match entries.key_of(entry.value) {
+    "ideal" => :ideal
+    "debye-huckel" | "debye-hückel" => :debye_huckel
+    else => fail entry.mistake("the activity model has to be ideal or debye-huckel")
+  }
 }
 
 fn read_components(entry: Entry, temperature_count: Size) -> List<Species> {

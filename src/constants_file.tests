@@ -4,6 +4,7 @@ const settings = """
   max ionic strength: 5
   components: Na+ CO3-2
   acid: H2O = H+ + OH- | 15 14 13.5
+  activity: ideal
   """
 
 fn with_lines(lines: Str) -> Constants { parse("{settings}\n{lines}") }
@@ -46,7 +47,7 @@ test "every kind of line is refused if its charges don't balance" {
     "chemical: soda | 106 | Na+ + CO3-2",
   )
   expect refusal("{settings}\n{line}")
-    == "6: the charges don't balance: 0 on the left and -1 on the right"
+    == "7: the charges don't balance: 0 on the left and -1 on the right"
 }
 
 test "a bad line is refused with its number and the reason" {
@@ -69,7 +70,7 @@ test "a bad line is refused with its number and the reason" {
     ("chemical: | 40 | Na+ + OH-", "can't be blank"),
   )
   message = refusal("{settings}\n{line}")
-  expect message.starts_with("6: ") and message.contains(reason)
+  expect message.starts_with("7: ") and message.contains(reason)
 }
 
 test "bad or missing settings are refused" {
@@ -80,6 +81,7 @@ test "bad or missing settings are refused" {
     ("strength: 5", "strength: 0", "3: the limit has to be"),
     ("Na+", "Na+ Na+", "4: Na+ is listed twice"),
     ("Na+", "H+", "4: H+ is listed twice"),
+    ("ideal", "pitzer", "6: the activity model has to be"),
     ("max concentration: 10", "", "0: the table needs a line for \"max concentration\""),
     ("acid:", "#", "0: the table needs an acid line"),
   )
@@ -88,5 +90,5 @@ test "bad or missing settings are refused" {
 
 test "two substances can't share a name" {
   expect refusal("{settings}\nchemical: Lye | 40 | Na+ + OH-\nsolid: lye | 40 | Na+ + OH- | 1 1 1")
-    == "7: \"lye\" is listed twice"
+    == "8: \"lye\" is listed twice"
 }

@@ -15,6 +15,7 @@ pub data Mixture {
   totals: List<F64>,      // The mol/L of each component, beginning with H+.
   species: List<Member>,  // The components come first.
   solids: List<Member>,
+  activity_slope: F64,
 }
 
 // A proposed state. Concentrations are worked out from it, so they always meet the table's
@@ -22,6 +23,7 @@ pub data Mixture {
 pub data State {
   ln_activities: List<F64>,  // One for each component.
   solid_amounts: List<F64>,  // One for each solid, in moles for each litre of the solution.
+  ionic_strength: F64,       // The one that the activity coefficients are taken at.
 }
 
 pub const ln_10 = 10.0.ln()
@@ -49,7 +51,12 @@ pub fn Mixture.new(known: Constants, totals: [F64], temperature: Celsius) -> Mix
     solids.push(Member { position, charge: 0.0, counts, ln_k })
   }
 
-  Mixture { totals: present.map(i => totals[i]), species, solids }
+  Mixture {
+    totals: present.map(i => totals[i]),
+    species,
+    solids,
+    activity_slope: known.activity.slope(temperature),
+  }
 }
 
 fn can_form(formula: Formula, totals: [F64]) -> Bool {
@@ -70,7 +77,13 @@ pub fn State.ph(self) -> F64 { -@ln_activities[proton] / ln_10 }
 
 // The mol/L of each species.
 pub fn Mixture.concentrations(self, state: State) -> List<F64> {
-  @species.map(species => species.ln_activity(state).exp())
+  root = state.ionic_strength.sqrt()
+  screening = ln_10 * @activity_slope * root / (1.0 + 1.5 * root)
+  @species.map(species => (species.ln_activity(state) + screening * species.charge.powi(2)).exp())
+}
+
+pub fn Mixture.ionic_strength(self, concentrations: [F64]) -> F64 {
+  0.5 * linear.dot(@species.map(species => species.charge.powi(2)), concentrations)
 }
 
 // How far a state may be from exact, as a share of the amounts involved.
@@ -82,6 +95,7 @@ pub fn Mixture.is_consistent(self, state: State) -> Bool {
   @conserves_components(concentrations, state.solid_amounts)
     and @is_neutral(concentrations)
     and @has_right_solids(state)
+    and cancels([@ionic_strength(concentrations), -state.ionic_strength], 0.0)
 }
 
 fn Mixture.conserves_components(self, concentrations: [F64], solid_amounts: [F64]) -> Bool {

@@ -7,6 +7,7 @@ pub const table_text = """
   temperatures: 0 20 40
   max concentration: 10
   max ionic strength: 6
+  activity: ideal
   components: Na+ K+ Cl- Ac- CO3-2
 
   acid: H2O = H+ + OH-         | 15 14 13.5

@@ -7,6 +7,10 @@
 // Each solid is a wall in that search, since the liquid can't be more than saturated with it. A
 // step that reaches a wall adds that solid, and later steps run along it. When they settle, a solid
 // whose amount has come out negative is removed, and the search goes on.
+//
+// All of that is at one ionic strength, which starts at 0. Each time that the search settles, it
+// takes the strength that it found and settles again. A higher strength never lowers the one that's
+// found, so this climbs to the answer without swinging around it.
 import ./constants { proton }
 import ./linear { Matrix }
 import ./mixtures { Member, Mixture, State, ln_10 }
@@ -37,6 +41,12 @@ fn search(mixture: Mixture) -> State? {
     } else if most_negative(step.present_amounts) is some(at) {
       present.remove(at)
     } else {
+      strength = mixture.ionic_strength(mixture.concentrations(state))
+      if not strength.is_near(state.ionic_strength, 10.0 * precision * strength) {
+        state.ionic_strength = strength
+        continue
+      }
+
       for at, solid in present { state.solid_amounts[solid] = step.present_amounts[at] }
       return state
     }
@@ -77,6 +87,7 @@ fn first_guess(mixture: Mixture) -> State {
   var state = State {
     ln_activities: ln_totals,
     solid_amounts: List.filled(mixture.solids.size, 0.0),
+    ionic_strength: 0.0,
   }
 
   for solid in mixture.solids { lower_to(edit state, solid, 0.0) }

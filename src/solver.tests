@@ -84,9 +84,35 @@ test "the check rejects a negative solid, a supersaturated liquid and a solid th
   state = State {
     ln_activities: [-7.0 * ln_10, dissolved.ln(), dissolved.ln()],
     solid_amounts: [solid],
+    ionic_strength: dissolved + 1e-7,
   }
 
   expect not mixture.is_consistent(state)
+}
+
+fn real_mixture(lines: Str) -> Mixture {
+  known = constants_file.parse(samples.table_text.replace("ideal", "debye-huckel"))
+  Mixture(known, samples.recipe(known, lines).totals(1000), 20)
+}
+
+// At 20 °C and a strength of 1, log γ is -0.50584 / 2.5 for a single charge.
+test "a strong solution's ions are less active" {
+  state = solved(real_mixture("acid: 100 g"))
+  expect state.ionic_strength.is_near(1.0, 1e-9) and state.ph().is_near(0.202336, 1e-6)
+
+  // The second pK of 10 is lowered by 4 - 1 times as much.
+  buffer = solved(real_mixture("soda: 25 g, baking soda: 25 g"))
+  expect buffer.ph().is_near(10.0 - 3.0 * 0.202336, 1e-3)
+}
+
+// (c γ)² = 1 at c = 1.6689
+test "a salt is more soluble for it" {
+  expect solved(real_mixture("sylvite: 200 g")).solid_amounts[0].is_near(2.0 - 1.6689, 1e-4)
+}
+
+test "the check rejects the wrong ionic strength" {
+  mixture = mixture_of("acid: 100 g")
+  expect not mixture.is_consistent(State { ..solved(mixture), ionic_strength: 0.999 })
 }
 
 // Six ions with random complexes and salts, many of them competing or made of the same things.
@@ -95,6 +121,7 @@ fn random_table(edit rng: random.Rng) -> Text {
     temperatures: 0 40
     max concentration: 10
     max ionic strength: 10
+    activity: {if rng.chance(0.5) { "ideal" } else { "debye-huckel" }}
     components: M1+ M2+2 M3+3 A1- A2-2 A3-3
     acid: H2O = H+ + OH- | 15 13.5
     """
