@@ -43,6 +43,10 @@ pub data Constants {
 pub fn Constants.coldest(self) -> Listed { @temperatures[0] }
 pub fn Constants.warmest(self) -> Listed { @temperatures[@temperatures.size - 1] }
 
+pub fn Constants.nearest_covered(self, temperature: Celsius) -> Celsius {
+  max(min(temperature, @warmest()), @coldest())
+}
+
 pub fn Constants.substance(self, name: Str) -> read Substance? {
   key = entries.key_of(name)
   @chemicals.first_where(chemical => entries.key_of(chemical.name) == key)

@@ -1,0 +1,125 @@
+// What's in a bottle at one temperature, and whether the table can vouch for that.
+import ./constants { Celsius, Constants, Substance }
+import ./mixtures { Mixture }
+import ./recipes { Recipe }
+import ./solver
+
+pub type Crystal { pub readonly name: Text, pub readonly grams: F64 }
+  // No solid is ever reported in a negative amount, or in one that isn't a number.
+  claim @grams >= 0.0
+
+pub data Contents {
+  // The nearest that the table covers, since its constants aren't extrapolated.
+  temperature: Celsius,
+  ph: F64,
+  ionic_strength: F64,
+  crystals: List<Crystal>,  // The heaviest come first.
+}
+
+// A reason not to trust a forecast. The numbers are in mol/L.
+pub type Doubt = too_cold | too_warm | too_concentrated(F64) | too_strong(F64) | unsolved
+
+pub type Verdict = clear | crystals | uncertain
+
+pub type Forecast {
+  pub readonly temperature: Celsius,
+  pub readonly doubts: List<Doubt>,
+  pub readonly contents: Contents?,  // Only an estimate if there are doubts.
+}
+
+pub fn Forecast.verdict(self) -> Verdict {
+  contents = @contents else return :uncertain
+  if not @doubts.is_empty() { return :uncertain }
+  if contents.crystals.is_empty() { :clear } else { :crystals }
+}
+
+pub spec fn is_beyond_table(
+  known: Constants,
+  recipe: Recipe,
+  millilitres: Int,
+  temperature: Celsius,
+) -> Bool {
+  known.temperatures.all(listed => temperature < listed)
+    or known.temperatures.all(listed => temperature > listed)
+    or recipe.concentration(millilitres) > known.max_concentration
+}
+
+// Forecasts a recipe that's been made up to `millilitres` in all.
+pub fn Forecast.new(
+  known: Constants,
+  recipe: Recipe,
+  millilitres: Int,
+  temperature: Celsius,
+) -> Forecast {
+  require millilitres > 0
+
+  claim result.temperature == temperature
+
+  // A solution beyond the table's range is uncertain, and so it's never declared clear.
+  claim if is_beyond_table(known, recipe, millilitres, temperature) {
+    result.verdict() == :uncertain
+  }
+
+  claim if result.verdict() != :uncertain {
+    result.contents is some(found)
+      and found.temperature == temperature
+      and not (found.ionic_strength > known.max_ionic_strength)
+      and (result.verdict() == :clear) == found.crystals.is_empty()
+  }
+
+  // Any other solution that can be solved gets a definite answer.
+  claim if known.coldest() <= temperature <= known.warmest()
+      and recipe.concentration(millilitres) <= known.max_concentration
+      and result.contents is some(found)
+      and found.ionic_strength <= known.max_ionic_strength {
+    result.verdict() != :uncertain
+  }
+
+  var doubts = List<Doubt>()
+  if temperature < known.coldest() { doubts.push(:too_cold) }
+  if temperature > known.warmest() { doubts.push(:too_warm) }
+  concentration = recipe.concentration(millilitres)
+  if concentration > known.max_concentration { doubts.push(:too_concentrated(concentration)) }
+
+  contents = contents_of(known, recipe, millilitres, known.nearest_covered(temperature))
+  if contents is some(found) {
+    strength = found.ionic_strength
+    if strength > known.max_ionic_strength { doubts.push(:too_strong(strength)) }
+  } else {
+    doubts.push(:unsolved)
+  }
+
+  Forecast { temperature, doubts, contents }
+}
+
+fn contents_of(
+  known: Constants,
+  recipe: Recipe,
+  millilitres: Int,
+  temperature: Celsius,
+) -> Contents? {
+  require millilitres > 0
+
+  claim if result is some(found) { found.temperature == temperature }
+
+  mixture = Mixture(known, recipe.totals(millilitres), temperature)
+  state = try solver.solve(mixture)
+  var crystals = List<Crystal>()
+  for i, amount in state.solid_amounts {
+    solid = known.solids[mixture.solids[i].position]
+    if amount > 0.0 {
+      crystals.push(Crystal { name: solid.name, grams: weigh(solid, amount, millilitres) })
+    }
+  }
+
+  crystals.sort_by(crystal => -crystal.grams)
+  Contents { temperature, ph: state.ph(), ionic_strength: state.ionic_strength, crystals }
+}
+
+fn weigh(solid: Substance, moles_per_litre: F64, millilitres: Int) -> F64 {
+  proved require moles_per_litre > 0.0 and millilitres > 0
+
+  claim result >= 0.0
+
+  moles_per_litre * solid.molar_mass * F64(millilitres) / 1000.0
+}
