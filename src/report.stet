@@ -1,0 +1,45 @@
+// Puts forecasts into words.
+import ./constants { Constants }
+import ./forecasts { Contents, Doubt, Forecast }
+
+pub fn forecast_text(known: Constants, forecast: Forecast) -> Text {
+  var text = "  At {forecast.temperature} °C: {forecast.verdict().name}\n"
+  for doubt in forecast.doubts { text += "    {doubt_text(known, doubt)}\n" }
+  contents = forecast.contents else return text
+  if forecast.doubts.is_empty() { return text + contents_text(contents, "    ") }
+  text + "    A rough estimate, at {contents.temperature} °C:\n" + contents_text(contents, "      ")
+}
+
+fn doubt_text(known: Constants, doubt: Doubt) -> Text {
+  match doubt {
+    :too_cold => "The table goes no colder than {known.coldest()} °C."
+    :too_warm => "The table goes no warmer than {known.warmest()} °C."
+    :too_concentrated(found) => over_limit("concentration", found, known.max_concentration)
+    :too_strong(found) => over_limit("ionic strength", found, known.max_ionic_strength)
+    :unsolved => "No consistent mixture was found. Check the table's constants."
+  }
+}
+
+fn over_limit(quantity: Str, found: F64, limit: F64) -> Text {
+  "The {quantity} is {found.to_fixed(2)} mol/L, over the table's limit of {limit}."
+}
+
+fn contents_text(contents: Contents, indent: Str) -> Text {
+  var text = ""
+  for crystal in contents.crystals {
+    text += "{indent}{grams_text(crystal.grams)} of {crystal.name}\n"
+  }
+
+  strength = contents.ionic_strength.to_fixed(2)
+  text + "{indent}pH {contents.ph.to_fixed(2)}, ionic strength {strength} mol/L\n"
+}
+
+fn grams_text(grams: F64) -> Text {
+  if grams < 0.01 { "less than 0.01 g" } else { "{grams.to_fixed(2)} g" }
+}
+
+test grams_text {
+  1e-9    => "less than 0.01 g"
+  0.01    => "0.01 g"
+  420.812 => "420.81 g"
+}
