@@ -5,7 +5,8 @@ import system
 import ./constants { Celsius, Constants }
 import ./constants_file
 import ./entries { Mistake }
-import ./forecasts { Forecast, Verdict }
+import ./forecasts { Verdict }
+import ./outlooks { Outlook }
 import ./recipes { Recipe }
 import ./report
 
@@ -15,12 +16,16 @@ data Options {
   constants: cli.File,  // the table of acid and solubility constants
   recipes: Files,       // files with one or more recipes each
   cold: Celsius = 5,    // the coldest that the room gets, in °C
-}
+  room: Celsius?,       // its usual temperature, in °C (20.0 by default)
+} where (room else cold) >= cold, "--room is below --cold"
 
 type Files = List<cli.File> where it.size > 0
 
 Options is cli.Cli {
-  constants as "TABLE", recipes as "RECIPES", cold as "-c --cold DEGREES"
+  constants as "TABLE",
+  recipes as "RECIPES",
+  cold as "-c --cold DEGREES",
+  room as "-r --room DEGREES"
 }
 
 // Why nothing, or not all of the report, was printed.
@@ -42,12 +47,13 @@ fn run(options: Options) -> List<Verdict> {
     shelf.append(read_file(file, text => recipes.parse(text, known)))
   }
 
+  expected = outlooks.expected_span(known, options.cold, options.room)
   var verdicts = List<Verdict>()
   for recipe in shelf {
-    forecast = Forecast(known, recipe, recipe.volume, options.cold)
+    outlook = Outlook(known, recipe, expected)
     gap = if verdicts.is_empty() { "" } else { "\n" }
-    print("{gap}{recipe.name} ({recipe.volume} mL)\n{report.forecast_text(known, forecast)}")
-    verdicts.push(forecast.verdict())
+    print(gap + report.recipe_text(known, recipe, outlook))
+    verdicts.push(outlook.verdict())
   }
 
   verdicts

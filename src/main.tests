@@ -18,10 +18,12 @@ test "a report covers each recipe" with scenarios {
       At 0.0 °C: crystals
         18.38 g of sylvite
         pH 7.50, ionic strength 0.32 mol/L
+      Lowest clear storage temperature: 7.7 °C (below that, crystals of sylvite)
 
     Stop bath (500 mL)
       At 0.0 °C: clear
         pH 3.00, ionic strength 0.00 mol/L
+      Lowest clear storage temperature: 0.0 °C (the table can't vouch for lower)
 
     """
   with_tool(() => {
@@ -37,6 +39,7 @@ test "a night that's colder than the table is uncertain" with scenarios {
         A rough estimate, at 0.0 °C:
           18.38 g of sylvite
           pH 7.50, ionic strength 0.32 mol/L
+      Lowest clear storage temperature: 7.7 °C (below that, crystals of sylvite)
 
     """
   with_tool(() => {
@@ -51,6 +54,7 @@ test "a recipe that's stronger than the table is uncertain" with scenarios {
         The concentration is 12.00 mol/L, over the table's limit of 10.
         A rough estimate, at 5.0 °C:
           pH 1.96, ionic strength 0.01 mol/L
+      Lowest clear storage temperature: none that the table can vouch for
 
     """
   with_tool(() => {
@@ -83,8 +87,9 @@ test "a bad file or option stops the run before anything is printed" with scenar
     write_file("empty", "")
     expect run_command("table stop empty") == refused("empty: there's no recipe in this file")
     expect run_command("table stop gone") == refused("gone: no such file or folder")
-    expect run_command(each("table", "table stop --cold 1.25", "table stop --cold x"))
-      is CommandResult { exit_code: 2, stdout: "", .. }
+    expect run_command(
+      each("table", "table stop --cold 1.25", "table stop --cold x", "table stop --room 4")
+    ) is CommandResult { exit_code: 2, stdout: "", .. }
   })
 }
 

@@ -1,8 +1,33 @@
 // Puts forecasts into words.
 import ./constants { Constants }
 import ./forecasts { Contents, Doubt, Forecast }
+import ./outlooks { Keeping, Outlook }
+import ./recipes { Recipe }
 
-pub fn forecast_text(known: Constants, forecast: Forecast) -> Text {
+pub fn recipe_text(known: Constants, recipe: Recipe, outlook: Outlook) -> Text {
+  "{recipe.name} ({recipe.volume} mL)\n"
+    + forecast_text(known, outlook.night)
+    + "  Lowest clear storage temperature: {keeping_text(known, outlook.keeping)}\n"
+}
+
+fn keeping_text(known: Constants, keeping: Keeping?) -> Text {
+  Keeping { span, just_below } = keeping else return "none that the table can vouch for"
+  reason = if just_below.verdict() == :crystals and just_below.contents is some(contents) {
+    "below that, crystals of {contents.crystals.map(crystal => crystal.name).join(" and ")}"
+  } else {
+    "the table can't vouch for lower"
+  }
+
+  ceiling = if span.high < known.warmest() {
+    ", and keep it at {span.high} °C or below"
+  } else {
+    ""
+  }
+
+  "{span.low} °C ({reason}){ceiling}"
+}
+
+fn forecast_text(known: Constants, forecast: Forecast) -> Text {
   var text = "  At {forecast.temperature} °C: {forecast.verdict().name}\n"
   for doubt in forecast.doubts { text += "    {doubt_text(known, doubt)}\n" }
   contents = forecast.contents else return text

@@ -29,6 +29,11 @@ pub const table_text = """
 
 pub fn known() -> Constants { constants_file.parse(table_text) }
 
+// The same table, with other pK values for sylvite at 0, 20 and 40 °C.
+pub fn with_sylvite(pks: Str) -> Constants {
+  constants_file.parse(table_text.replace("Cl-               | 1 0 -1", "Cl- | {pks}"))
+}
+
 // A litre with these lines in it, such as "lye: 1 g, acid: 2 g". 100 g of most is a mole.
 pub fn recipe(known: Constants, lines: Str) -> Recipe {
   recipes.parse("recipe: Test\nwater to make: 1 L\n{lines.replace(",", "\n")}", known)[0]

@@ -1,0 +1,67 @@
+// Searches for the temperatures at which a bottle stays clear.
+//
+// Some salts are less soluble in the warm, and the pH shifts with temperature, so a bottle can be
+// clear on both sides of a cloudy stretch. The searches try every tenth of a degree for that
+// reason, and don't bisect.
+import ./constants { Celsius, Constants }
+import ./forecasts { Forecast }
+import ./recipes { Recipe }
+
+// Both ends are included.
+pub data Span { low: Celsius, high: Celsius }
+
+pub fn is_clear(known: Constants, recipe: Recipe, millilitres: Int, tenths: Int) -> Bool {
+  require millilitres > 0
+
+  Forecast(known, recipe, millilitres, Celsius.units(tenths)).verdict() == :clear
+}
+
+// The unbroken range of clear temperatures around `room`. If the bottle isn't clear there, it's the
+// next such range above, or failing that, the next below.
+pub fn clear_span(known: Constants, recipe: Recipe, room: Celsius) -> Span? {
+  require known.coldest() <= room <= known.warmest()
+
+  claim if result is some(span) {
+    span.low <= span.high and every tenths in span.low.units..span.high.units + 1 {
+      is_clear(known, recipe, recipe.volume, tenths)
+    }
+  }
+
+  // It goes as far as it can.
+  claim if result is some(span) {
+    (span.low == known.coldest() or not is_clear(known, recipe, recipe.volume, span.low.units - 1))
+      and (span.high == known.warmest()
+        or not is_clear(known, recipe, recipe.volume, span.high.units + 1))
+  }
+
+  claim if is_clear(known, recipe, recipe.volume, room.units) {
+    result is some(span) and span.low <= room <= span.high
+  }
+
+  claim if result is none {
+    every tenths in known.coldest().units..known.warmest().units + 1 {
+      not is_clear(known, recipe, recipe.volume, tenths)
+    }
+  }
+
+  start = try clear_near(known, recipe, room)
+  var low = start, high = start
+  while low > known.coldest().units and is_clear(known, recipe, recipe.volume, low - 1) { low -= 1 }
+  while high < known.warmest().units and is_clear(known, recipe, recipe.volume, high + 1) {
+    high += 1
+  }
+
+  Span { low: Celsius.units(low), high: Celsius.units(high) }
+}
+
+fn clear_near(known: Constants, recipe: Recipe, room: Celsius) -> Int? {
+  for tenths in room.units..known.warmest().units + 1 {
+    if is_clear(known, recipe, recipe.volume, tenths) { return tenths }
+  }
+
+  for tenths in reverse known.coldest().units..room.units {
+    if is_clear(known, recipe, recipe.volume, tenths) { return tenths }
+  }
+
+  none
+}
