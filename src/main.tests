@@ -19,11 +19,13 @@ test "a report covers each recipe" with scenarios {
         18.38 g of sylvite
         pH 7.50, ionic strength 0.32 mol/L
       Lowest clear storage temperature: 7.7 °C (below that, crystals of sylvite)
+      Dilution for 0.0 to 20.0 °C: add 583 mL of water, to make 1583 mL
 
     Stop bath (500 mL)
       At 0.0 °C: clear
         pH 3.00, ionic strength 0.00 mol/L
       Lowest clear storage temperature: 0.0 °C (the table can't vouch for lower)
+      Dilution for 0.0 to 20.0 °C: none needed
 
     """
   with_tool(() => {
@@ -40,6 +42,7 @@ test "a night that's colder than the table is uncertain" with scenarios {
           18.38 g of sylvite
           pH 7.50, ionic strength 0.32 mol/L
       Lowest clear storage temperature: 7.7 °C (below that, crystals of sylvite)
+      Dilution for -2.5 to 20.0 °C: uncertain, since the table doesn't cover all of that
 
     """
   with_tool(() => {
@@ -55,10 +58,38 @@ test "a recipe that's stronger than the table is uncertain" with scenarios {
         A rough estimate, at 5.0 °C:
           pH 1.96, ionic strength 0.01 mol/L
       Lowest clear storage temperature: none that the table can vouch for
+      Dilution for 5.0 to 20.0 °C: add 210 mL of water, to make 1210 mL
 
     """
   with_tool(() => {
     expect run_command("table syrup") == CommandResult { exit_code: 3, stdout }
+  })
+}
+
+test "a bottle that's clear at night isn't passed if it has crystals on the way there"
+    with scenarios {
+  stdout = """
+    Brine (1000 mL)
+      At 5.0 °C: clear
+        pH 7.37, ionic strength 0.50 mol/L
+      At 31.8 °C: crystals
+        0.22 g of sylvite
+        pH 6.85, ionic strength 0.50 mol/L
+      Lowest clear storage temperature: 0.0 °C (the table can't vouch for lower), and keep it at 31.7 °C or below
+      Dilution for 5.0 to 32.0 °C: add 20 mL of water, to make 1020 mL
+
+    """
+  with_tool(() => {
+    write_file("table", samples.table_text.replace("1 0 -1", "-1 0 1"))
+    expect run_command("table brine --room 32") == CommandResult { exit_code: 1, stdout }
+  })
+}
+
+test "the room is taken to be within the table, unless it's given" with scenarios {
+  with_tool(() => {
+    write_file("table", samples.table_text.replace("0 20 40", "0 5 10"))
+    expect run_command("table stop").stdout.contains("5.0 to 10.0 °C: none needed")
+    expect run_command("table stop --room 20").exit_code == 3
   })
 }
 

@@ -11,8 +11,11 @@ pub fn expected_span(known: Constants, cold: Celsius, room: Celsius?) -> Span {
 }
 
 pub data Outlook {
+  expected: Span,
   night: Forecast,
-  keeping: Keeping?,  // None if it isn't clear at any of the table's temperatures.
+  on_the_way: Forecast?,  // Where a bottle that's clear at night isn't, between there and the room.
+  keeping: Keeping?,      // None if it isn't clear at any of the table's temperatures.
+  water: Int?,            // The mL to add.
 }
 
 pub data Keeping {
@@ -21,9 +24,24 @@ pub data Keeping {
 }
 
 pub fn Outlook.new(known: Constants, recipe: Recipe, expected: Span) -> Outlook {
+  require expected.low <= expected.high
+
+  claim (result.verdict() == :clear) == storage.stays_clear(known, recipe, recipe.volume, expected)
+
+  trouble = storage.first_trouble(known, recipe, recipe.volume, expected)
+  night = Forecast(known, recipe, recipe.volume, expected.low)
+  on_the_way: Forecast? = if night.verdict() == :clear and trouble is some(temperature) {
+    Forecast(known, recipe, recipe.volume, temperature)
+  } else {
+    none
+  }
+
   clear = storage.clear_span(known, recipe, known.nearest_covered(expected.high))
   Outlook {
-    night: Forecast(known, recipe, recipe.volume, expected.low),
+    expected,
+    night,
+    on_the_way,
+    water: storage.water_needed(known, recipe, expected),
     keeping: clear.map(span => Keeping {
       span,
       just_below: Forecast(known, recipe, recipe.volume, span.low - 0.1),
@@ -31,4 +49,4 @@ pub fn Outlook.new(known: Constants, recipe: Recipe, expected: Span) -> Outlook 
   }
 }
 
-pub fn Outlook.verdict(self) -> Verdict { @night.verdict() }
+pub fn Outlook.verdict(self) -> Verdict { @on_the_way?.verdict() else @night.verdict() }

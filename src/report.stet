@@ -3,11 +3,27 @@ import ./constants { Constants }
 import ./forecasts { Contents, Doubt, Forecast }
 import ./outlooks { Keeping, Outlook }
 import ./recipes { Recipe }
+import ./storage { Span }
 
 pub fn recipe_text(known: Constants, recipe: Recipe, outlook: Outlook) -> Text {
-  "{recipe.name} ({recipe.volume} mL)\n"
-    + forecast_text(known, outlook.night)
-    + "  Lowest clear storage temperature: {keeping_text(known, outlook.keeping)}\n"
+  var text = "{recipe.name} ({recipe.volume} mL)\n" + forecast_text(known, outlook.night)
+  if outlook.on_the_way is some(forecast) { text += forecast_text(known, forecast) }
+  text += "  Lowest clear storage temperature: {keeping_text(known, outlook.keeping)}\n"
+  text + "  Dilution for {span_text(outlook.expected)}: {water_text(known, recipe, outlook)}\n"
+}
+
+fn span_text(span: Span) -> Text {
+  if span.low == span.high { "{span.low} °C" } else { "{span.low} to {span.high} °C" }
+}
+
+fn water_text(known: Constants, recipe: Recipe, outlook: Outlook) -> Text {
+  is_covered = known.coldest() <= outlook.expected.low and outlook.expected.high <= known.warmest()
+  match outlook.water {
+    some(0) => "none needed"
+    some(water) => "add {water} mL of water, to make {recipe.volume + water} mL"
+    none if is_covered => "none found, up to {storage.max_dilution} times the volume"
+    none => "uncertain, since the table doesn't cover all of that"
+  }
 }
 
 fn keeping_text(known: Constants, keeping: Keeping?) -> Text {

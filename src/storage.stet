@@ -65,3 +65,58 @@ fn clear_near(known: Constants, recipe: Recipe, room: Celsius) -> Int? {
 
   none
 }
+
+pub spec fn stays_clear(known: Constants, recipe: Recipe, millilitres: Int, span: Span) -> Bool {
+  require millilitres > 0
+
+  every tenths in span.low.units..span.high.units + 1 {
+    is_clear(known, recipe, millilitres, tenths)
+  }
+}
+
+// The coldest temperature in the span at which the bottle has crystals or is uncertain.
+pub fn first_trouble(known: Constants, recipe: Recipe, millilitres: Int, span: Span) -> Celsius? {
+  require millilitres > 0
+
+  claim (result is none) == stays_clear(known, recipe, millilitres, span)
+  claim if result is some(trouble) {
+    span.low <= trouble <= span.high and not is_clear(known, recipe, millilitres, trouble.units)
+  }
+
+  for tenths in span.low.units..=span.high.units {
+    if not is_clear(known, recipe, millilitres, tenths) { return Celsius.units(tenths) }
+  }
+
+  none
+}
+
+// The search for a dilution ends at this many times the recipe's volume.
+pub const max_dilution = 1000
+
+// The fewest mL of added water that keep the bottle clear over the whole span, to within 1% of the
+// final volume. Water shifts the pH and can bring a solid out, so this doesn't bisect either.
+pub fn water_needed(known: Constants, recipe: Recipe, span: Span) -> Int? {
+  require span.low <= span.high
+
+  claim if result is some(water) {
+    water >= 0 and stays_clear(known, recipe, recipe.volume + water, span)
+  }
+
+  claim (result == 0) == stays_clear(known, recipe, recipe.volume, span)
+
+  // The temperature that spoiled one volume usually spoils the next, so it's tried first.
+  var millilitres: Int = recipe.volume, suspect = span.low
+  while millilitres <= max_dilution * recipe.volume {
+    invariant span.low <= suspect <= span.high
+    invariant millilitres == recipe.volume or not stays_clear(known, recipe, recipe.volume, span)
+
+    if is_clear(known, recipe, millilitres, suspect.units) {
+      suspect =
+        first_trouble(known, recipe, millilitres, span) else return millilitres - recipe.volume
+    }
+
+    millilitres += max(millilitres / 100, 1)
+  }
+
+  none
+}

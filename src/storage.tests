@@ -27,3 +27,33 @@ test "clear temperatures beyond a cloudy stretch don't count" {
   expect span_of(known, "sylvite: 200 g", 20) == "31.8 to 40.0"
   expect span_of(known, "sylvite: 200 g", 5) == "0.0 to 7.6"
 }
+
+fn water_for(known: Constants, lines: Str, low: Celsius, high: Celsius = 20) -> Int? {
+  water_needed(known, samples.recipe(known, lines), Span { low, high })
+}
+
+// A litre holds 31.62 g of sylvite at 0 °C.
+test "the water is enough, and within 1% of the least that would be" {
+  grams = each(32, 50, 100, 700)
+  least = 1000.0 * F64(grams) / (100.0 * 0.1.sqrt())
+  water = water_for(samples.known(), "sylvite: {grams} g", 0, 2) else panic("none was found")
+  expect least <= F64(1000 + water) <= 1.01 * least
+}
+
+expect water_for(samples.known(), "sylvite: 31 g", 0) == 0
+
+test "the water also covers a cloudy stretch on the way down" {
+  water = water_for(with_sylvite("-1 0 -1"), "sylvite: 200 g", 0, 40) else panic("none was found")
+  expect 1000 <= water <= 1020
+}
+
+test "a solution beyond the table is diluted into its range" {
+  water = water_for(samples.known(), "vinegar: 1500 g", 18) else panic("none was found")
+  expect 500 <= water <= 515
+}
+
+test "no water is advised for temperatures beyond the table, or a salt that won't dissolve" {
+  expect water_for(samples.known(), "sylvite: 50 g", -0.1) is none
+  expect water_for(samples.known(), "", 39, 40.1) is none
+  expect water_for(with_sylvite("9 9 9"), "sylvite: 50 g", 0) is none
+}
