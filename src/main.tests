@@ -93,6 +93,17 @@ test "the room is taken to be within the table, unless it's given" with scenario
   })
 }
 
+const example_table: [u8] = embed "../examples/constants.txt"
+const example_shelf: [u8] = embed "../examples/shelf.txt"
+const example_report: [u8] = embed "../examples/report.txt"
+
+test "the example gives the report that's kept beside it" with scenarios {
+  scenarios.run(main, autostart: false, files: [("t", example_table), ("r", example_shelf)], () => {
+    expect run_command("t r --cold 2")
+      == CommandResult { exit_code: 1, stdout: example_report.utf8_lossy() }
+  })
+}
+
 test "the exit code is 0 only if every recipe is clear" with scenarios {
   with_tool(() => {
     expect run_command("table stop").exit_code == 0
