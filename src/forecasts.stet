@@ -1,6 +1,6 @@
 // What's in a bottle at one temperature, and whether the table can vouch for that.
 import ./constants { Celsius, Constants, Substance }
-import ./mixtures { Mixture }
+import ./mixtures { Mixture, State, ln_10 }
 import ./recipes { Recipe }
 import ./solver
 
@@ -13,8 +13,12 @@ pub data Contents {
   temperature: Celsius,
   ph: F64,
   ionic_strength: F64,
-  crystals: List<Crystal>,  // The heaviest come first.
+  crystals: List<Crystal>,   // The heaviest come first.
+  dissolved: List<Level>,    // The mol/L of each species, highest first.
+  saturations: List<Level>,  // For each solid that could form, the log of ion product over Ksp.
 }
+
+pub data Level { name: Text, value: F64 }
 
 // A reason not to trust a forecast. The numbers are in mol/L.
 pub type Doubt = too_cold | too_warm | too_concentrated(F64) | too_strong(F64) | unsolved
@@ -113,7 +117,32 @@ fn contents_of(
   }
 
   crystals.sort_by(crystal => -crystal.grams)
-  Contents { temperature, ph: state.ph(), ionic_strength: state.ionic_strength, crystals }
+  Contents {
+    temperature,
+    ph: state.ph(),
+    ionic_strength: state.ionic_strength,
+    crystals,
+    dissolved: dissolved(known, mixture, state),
+    saturations: saturations(known, mixture, state),
+  }
+}
+
+fn dissolved(known: Constants, mixture: Mixture, state: State) -> List<Level> {
+  var levels = List<Level>()
+  for i, value in mixture.concentrations(state) {
+    levels.push(Level { name: known.species[mixture.species[i].position].name, value })
+  }
+
+  levels.sorted_by(level => -level.value)
+}
+
+fn saturations(known: Constants, mixture: Mixture, state: State) -> List<Level> {
+  levels = mixture.solids.map(solid => Level {
+    name: known.solids[solid.position].name,
+    value: solid.ln_activity(state) / ln_10,
+  })
+
+  levels.sorted_by(level => -level.value)
 }
 
 fn weigh(solid: Substance, moles_per_litre: F64, millilitres: Int) -> F64 {

@@ -1,4 +1,7 @@
+import random
 import ./constants_file
+import ./entries
+import ./reactions { Term }
 import ./samples
 
 fn forecast(lines: Str, temperature: Celsius, millilitres: Int = 1000) -> Forecast {
@@ -69,4 +72,63 @@ test "one salt matches its formula" (grams: u8, degrees: u8) {
 
   found = forecast("sylvite: {grams} g", Celsius(degrees % 41)).contents else panic("unsolved")
   expect found.crystals.sum(crystal => crystal.grams).is_near(max(F64(grams) - soluble, 0.0), 1e-6)
+}
+
+const example_table: Str = embed "../examples/constants.txt"
+
+// The log of the product of these terms' activities at 10 °C, or none if one of them is absent.
+fn Contents.log_product(self, terms: [Term]) -> F64? {
+  root = @ionic_strength.sqrt()
+  var sum = 0.0
+  for term in terms {
+    if term.name == "H2O" { continue }
+    level = try @dissolved.first_where(level => level.name == term.name)
+    log_gamma = -0.497975 * F64(term.charge * term.charge) * root / (1.0 + 1.5 * root)
+    sum += F64(term.count) * (level.value.log10() + log_gamma)
+  }
+
+  sum
+}
+
+// This goes back to the lines of the table, so it doesn't share the reader's or the solver's
+// algebra.
+test "any recipe meets the example table's reactions as they're written" (seed: u64) {
+  var rng = random.new(seed), lines = ""
+  known = constants_file.parse(example_table)
+  for substance in rng.sample(known.chemicals + known.solids, 6) {
+    lines += "{substance.name}: {rng.between(1, 150)} g\n"
+  }
+
+  recipe = samples.recipe(known, lines)
+  found = Forecast(known, recipe, 1000, 10).contents else panic("unsolved")
+  for entry in entries.parse(example_table) {
+    if entry.key != "acid" and entry.key != "solid" { continue }
+    fields = entry.value.split('|').map(field => field.trim())
+    pk = fields[fields.size - 1].words().list()[1].to_float() else panic("not a number")
+    if entry.key == "acid" {
+      reaction = reactions.parse(fields[0])
+      left = found.log_product(reaction.left) else continue
+      right = found.log_product(reaction.right) else continue
+      expect (right - left).is_near(-pk, 1e-7)
+    } else {
+      product = found.log_product(reactions.parse_products(fields[2]).right) else continue
+      has_formed = found.crystals.any(crystal => crystal.name == fields[0])
+      expect if has_formed { product.is_near(-pk, 1e-7) } else { product <= -pk + 1e-7 }
+    }
+  }
+
+  // Weighing the reported crystals back into the liquid gives the recipe again.
+  for component in 1..known.component_count {
+    in_liquid = known.species.sum(species => {
+      level = found.dissolved.first_where(level => level.name == species.name)
+      F64(species.formula.counts[component]) * (level?.value else 0.0)
+    })
+
+    in_crystals = found.crystals.sum(crystal => {
+      solid = known.substance(crystal.name) else panic("not in the table")
+      F64(solid.formula.counts[component]) * crystal.grams / solid.molar_mass
+    })
+
+    expect (in_liquid + in_crystals).is_near(recipe.moles[component], 1e-7)
+  }
 }

@@ -17,6 +17,7 @@ data Options {
   recipes: Files,       // files with one or more recipes each
   cold: Celsius = 5,    // the coldest that the room gets, in °C
   room: Celsius?,       // its usual temperature, in °C (20.0 by default)
+  details: Bool,        // also list the dissolved ions, and how near each salt is to coming out
 } where (room else cold) >= cold, "--room is below --cold"
 
 type Files = List<cli.File> where it.size > 0
@@ -52,7 +53,7 @@ fn run(options: Options) -> List<Verdict> {
   for recipe in shelf {
     outlook = Outlook(known, recipe, expected)
     gap = if verdicts.is_empty() { "" } else { "\n" }
-    print(gap + report.recipe_text(known, recipe, outlook))
+    print(gap + report.recipe_text(known, recipe, outlook, options.details))
     verdicts.push(outlook.verdict())
   }
 

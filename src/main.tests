@@ -85,6 +85,24 @@ test "a bottle that's clear at night isn't passed if it has crystals on the way 
   })
 }
 
+test "--details lists the ions and the salts that could form" with scenarios {
+  details = """
+      Dissolved at 20.0 °C, in mol/L:
+        K+   0.500000
+        Cl-  0.500000
+        H+      trace
+        OH-     trace
+      Saturation at 20.0 °C, where 100% makes crystals:
+        sylvite  25.0%
+
+    """
+  with_tool(() => {
+    expect run_command("table brine -c 20 --details").stdout.ends_with(details)
+    expect run_command("table brine -c 41 --details").stdout
+      .contains("Dissolved at 40.0 °C (a rough estimate)")
+  })
+}
+
 test "the room is taken to be within the table, unless it's given" with scenarios {
   with_tool(() => {
     write_file("table", samples.table_text.replace("0 20 40", "0 5 10"))

@@ -1,15 +1,21 @@
 // Puts forecasts into words.
+import unicode
 import ./constants { Constants }
 import ./forecasts { Contents, Doubt, Forecast }
 import ./outlooks { Keeping, Outlook }
 import ./recipes { Recipe }
 import ./storage { Span }
 
-pub fn recipe_text(known: Constants, recipe: Recipe, outlook: Outlook) -> Text {
+pub fn recipe_text(known: Constants, recipe: Recipe, outlook: Outlook, details: Bool) -> Text {
   var text = "{recipe.name} ({recipe.volume} mL)\n" + forecast_text(known, outlook.night)
   if outlook.on_the_way is some(forecast) { text += forecast_text(known, forecast) }
   text += "  Lowest clear storage temperature: {keeping_text(known, outlook.keeping)}\n"
-  text + "  Dilution for {span_text(outlook.expected)}: {water_text(known, recipe, outlook)}\n"
+  text += "  Dilution for {span_text(outlook.expected)}: {water_text(known, recipe, outlook)}\n"
+  if details and outlook.night.contents is some(contents) {
+    text += details_text(contents, is_estimate: outlook.night.verdict() == :uncertain)
+  }
+
+  text
 }
 
 fn span_text(span: Span) -> Text {
@@ -74,6 +80,28 @@ fn contents_text(contents: Contents, indent: Str) -> Text {
   strength = contents.ionic_strength.to_fixed(2)
   text + "{indent}pH {contents.ph.to_fixed(2)}, ionic strength {strength} mol/L\n"
 }
+
+fn details_text(contents: Contents, is_estimate: Bool) -> Text {
+  at = "at {contents.temperature} °C{if is_estimate { " (a rough estimate)" } else { "" }}"
+  var text = "  Dissolved {at}, in mol/L:\n"
+    + columns(contents.dissolved.map(level => [level.name, concentration_text(level.value)]))
+  if not contents.saturations.is_empty() {
+    text += "  Saturation {at}, where 100% makes crystals:\n"
+      + columns(contents.saturations.map(level => [level.name, percent_text(level.value)]))
+  }
+
+  text
+}
+
+fn columns(rows: [List<Text>]) -> Text {
+  unicode.format_table(rows, [:left, :right]).lines().map(line => "    {line}\n").join("")
+}
+
+fn concentration_text(value: F64) -> Text {
+  if value < 1e-6 { "trace" } else { value.to_fixed(6) }
+}
+
+fn percent_text(log_ratio: F64) -> Text { "{(100.0 * 10.0.pow(log_ratio)).to_fixed(1)}%" }
 
 fn grams_text(grams: F64) -> Text {
   if grams < 0.01 { "less than 0.01 g" } else { "{grams.to_fixed(2)} g" }
