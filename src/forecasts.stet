@@ -1,5 +1,5 @@
 // What's in a bottle at one temperature, and whether the table can vouch for that.
-import ./constants { Celsius, Constants, Substance }
+import ./constants { Celsius, Constants, Substance, proton }
 import ./mixtures { Mixture, State, ln_10 }
 import ./recipes { Recipe }
 import ./solver
@@ -16,6 +16,7 @@ pub data Contents {
   crystals: List<Crystal>,   // The heaviest come first.
   dissolved: List<Level>,    // The mol/L of each species, highest first.
   saturations: List<Level>,  // For each solid that could form, the log of ion product over Ksp.
+  unchecked: List<Text>,     // The components that are in none of those solids.
 }
 
 pub data Level { name: Text, value: F64 }
@@ -124,6 +125,7 @@ fn contents_of(
     crystals,
     dissolved: dissolved(known, mixture, state),
     saturations: saturations(known, mixture, state),
+    unchecked: unchecked(known, mixture),
   }
 }
 
@@ -143,6 +145,17 @@ fn saturations(known: Constants, mixture: Mixture, state: State) -> List<Level> 
   })
 
   levels.sorted_by(level => -level.value)
+}
+
+fn unchecked(known: Constants, mixture: Mixture) -> List<Text> {
+  var names = List<Text>()
+  for component in proton + 1..mixture.totals.size {
+    if mixture.solids.all(solid => solid.counts[component] == 0.0) {
+      names.push(known.species[mixture.species[component].position].name)
+    }
+  }
+
+  names
 }
 
 fn weigh(solid: Substance, moles_per_litre: F64, millilitres: Int) -> F64 {

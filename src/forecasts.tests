@@ -51,6 +51,11 @@ test "a recipe beyond the table is uncertain even if the liquid that's left is w
   expect forecast("sylvite: 600 g", 20).doubts == [:too_concentrated(12.0)]
 }
 
+test "a component that the table has no solid for is pointed out" {
+  found = forecast("potash: 1 g, acetate: 1 g", 20).contents else panic("unsolved")
+  expect found.unchecked.join(" ") == "K+ Ac-"
+}
+
 test "a mixture that can't be solved is uncertain" {
   known = constants_file.parse("""
     {samples.table_text}

@@ -26,6 +26,7 @@ test "a report covers each recipe" with scenarios {
         pH 3.00, ionic strength 0.00 mol/L
       Lowest clear storage temperature: 0.0 °C (the table can't vouch for lower)
       Dilution for 0.0 to 20.0 °C: none needed
+      Note: the table has no solid that Ac- could form here.
 
     """
   with_tool(() => {
@@ -59,6 +60,7 @@ test "a recipe that's stronger than the table is uncertain" with scenarios {
           pH 1.96, ionic strength 0.01 mol/L
       Lowest clear storage temperature: none that the table can vouch for
       Dilution for 5.0 to 20.0 °C: add 210 mL of water, to make 1210 mL
+      Note: the table has no solid that Ac- could form here.
 
     """
   with_tool(() => {

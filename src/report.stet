@@ -11,7 +11,12 @@ pub fn recipe_text(known: Constants, recipe: Recipe, outlook: Outlook, details: 
   if outlook.on_the_way is some(forecast) { text += forecast_text(known, forecast) }
   text += "  Lowest clear storage temperature: {keeping_text(known, outlook.keeping)}\n"
   text += "  Dilution for {span_text(outlook.expected)}: {water_text(known, recipe, outlook)}\n"
-  if details and outlook.night.contents is some(contents) {
+  contents = outlook.night.contents else return text
+  if not contents.unchecked.is_empty() {
+    text += "  Note: the table has no solid that {contents.unchecked.join(" or ")} could form here.\n"
+  }
+
+  if details {
     text += details_text(contents, is_estimate: outlook.night.verdict() == :uncertain)
   }
 
