@@ -12,7 +12,7 @@ pub fn parse(text: Str) -> List<Entry> {
   var entries = List<Entry>()
   for index, whole_line in text.lines() {
     line = index + 1
-    (content, _) = whole_line.cut('#')
+    content = without_comment(whole_line)
     if content.is_blank() { continue }
     (key, some(value)) = content.cut(':')
       else fail Mistake { line, message: "expected a name, a colon and a value" }
@@ -20,6 +20,12 @@ pub fn parse(text: Str) -> List<Entry> {
   }
 
   entries
+}
+
+// Within a line, a comment's # has a space after it, so that a name like "Formula #130" stays
+// whole.
+fn without_comment(line: Str) -> Str {
+  if line.trim_start().starts_with("#") { "" } else { line.cut_text("# ").0 }
 }
 
 // Names are printed in reports, so they mustn't be able to control the terminal.
@@ -37,4 +43,5 @@ test "comments, blank lines, capitals and spacing are ignored" {
     == [Entry { line: 3, key: "sodium sulfite", value: "45 g" }]
 }
 
+expect parse("#note\nrecipe: Formula #130 # warm")[0].value == "Formula #130"
 expect parse("a: 1\nmetol 3 g") fails Mistake { line: some(2), .. }
