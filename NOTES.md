@@ -18,3 +18,24 @@
 5. If I keep the bottle in the range of temperatures that I'm given, it stays clear.
 6. If I add the water that I'm told to, the bottle stays clear from room temperature down to the
    cold night.
+
+## Other rules
+- The concentration limit applies to the recipe as it's mixed, even if most of it then crystallizes.
+  The ionic strength limit applies to the liquid that's left.
+- Constants are never extrapolated. Beyond the table's temperatures, the estimate is for the nearest
+  one that it covers, and no dilution is advised.
+- If a bottle isn't clear at room temperature, its storage range is the next clear one above, or
+  failing that, below. If that range ends before the table does, the report gives its top too.
+- A bottle that's clear at night but not at some temperature up to the room's also gets a forecast for
+  the coldest of those, and that one decides the exit code.
+- Without `--room`, the room is the nearest to 20 °C that the table covers, and no colder than
+  `--cold`. A `--room` below `--cold` is refused.
+- Dilutions are tried in steps of 1% of the volume, or 1 mL if that's more, up to 1,000 times the
+  recipe's volume. A recipe that's too concentrated for the table is diluted into its range.
+- The report has a note for each recipe with a component that's in none of the solids that could form.
+- Only charges are balanced. A species' name is a label, so its atoms aren't counted.
+- A new species has a count of 1 in its reaction, and can't hold a negative amount of any component
+  but H+. Charges go up to 9, counts to 99, and pK values to ±200.
+- Ingredients' names ignore capitals and spacing, and one that's listed twice is added up. Species'
+  names are exact. A volume is a whole number of mL, up to a million litres.
+- The first mistake in any file stops the run before anything is printed.
