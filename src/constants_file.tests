@@ -67,6 +67,10 @@ test "a bad line is refused with its number and the reason" {
     ("solid: ice | 18 | H2O | 1 1 1", "none of the components"),
     ("chemical: salt | 58 | Na+ + Cl-", "Cl- isn't a component"),
     ("chemical: lye | 0 | Na+ + OH-", "isn't a molar mass"),
+    ("chemical: lye | 40", "expected NAME"),
+    ("chemical: a: b | 40 | Na+ + OH-", "can't hold a colon"),
+    ("chemical: lye | 40 | Na+ OH-", "isn't a species with an optional count"),
+    ("acid: HCO3- | 1 1 1", "needs one ="),
     ("chemical: | 40 | Na+ + OH-", "can't be blank"),
   )
   message = refusal("{settings}\n{line}")
@@ -80,6 +84,7 @@ test "bad or missing settings are refused" {
     ("0 20 30", "0 20 101", "1: \"101\" isn't from -50 to 100"),
     ("strength: 5", "strength: 0", "3: the limit has to be"),
     ("Na+", "Na+ Na+", "4: Na+ is listed twice"),
+    ("Na+", "Na++", "4: \"Na++\" isn't a species"),
     ("Na+", "H+", "4: H+ is listed twice"),
     ("ideal", "pitzer", "6: the activity model has to be"),
     ("max concentration: 10", "", "0: the table needs a line for \"max concentration\""),

@@ -57,13 +57,7 @@ test "a component that the table has no solid for is pointed out" {
 }
 
 test "a mixture that can't be solved is uncertain" {
-  known = constants_file.parse("""
-    {samples.table_text}
-    complex: KCl = K+ + Cl- | 200 200 200
-    complex: X = KCl | 200 200 200
-    complex: Y = X | 200 200 200
-    complex: Z = Y | 200 200 200
-    """)
+  known = constants_file.parse(samples.unsolvable_text)
   unsolved = Forecast(known, samples.recipe(known, "sylvite: 1 g"), 1000, 20)
   expect unsolved.verdict() == :uncertain and unsolved.doubts == [:unsolved]
 }

@@ -105,6 +105,21 @@ test "--details lists the ions and the salts that could form" with scenarios {
   })
 }
 
+test "a mixture that can't be solved gets no figures and no advice" with scenarios {
+  stdout = """
+    Brine (1000 mL)
+      At 5.0 °C: uncertain
+        No consistent mixture was found. Check the table's constants.
+      Lowest clear storage temperature: none that the table can vouch for
+      Dilution for 5.0 to 20.0 °C: none found, up to 1000 times the volume
+
+    """
+  with_tool(() => {
+    write_file("table", samples.unsolvable_text)
+    expect run_command("table brine --details") == CommandResult { exit_code: 3, stdout }
+  })
+}
+
 test "the room is taken to be within the table, unless it's given" with scenarios {
   with_tool(() => {
     write_file("table", samples.table_text.replace("0 20 40", "0 5 10"))

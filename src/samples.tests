@@ -27,6 +27,15 @@ pub const table_text = """
   solid: soda ice    | 300 | 2 Na+ + CO3-2 + 10 H2O | 1 0 -1
   """
 
+// This leaves less free K+ and Cl- than a float can hold.
+pub const unsolvable_text = """
+  {table_text}
+  complex: KCl = K+ + Cl- | 200 200 200
+  complex: X = KCl | 200 200 200
+  complex: Y = X | 200 200 200
+  complex: Z = Y | 200 200 200
+  """
+
 pub fn known() -> Constants { constants_file.parse(table_text) }
 
 // The same table, with other pK values for sylvite at 0, 20 and 40 °C.
