@@ -49,6 +49,44 @@ pub spec fn is_beyond_table(
     or recipe.concentration(millilitres) > known.max_concentration
 }
 
+// Whether this crystal is the mixture's i-th solid, weighed for the whole bottle.
+spec fn Crystal.is_solid(
+  self,
+  known: Constants,
+  mixture: Mixture,
+  state: State,
+  i: Int,
+  millilitres: Int,
+) -> Bool {
+  mixture.solids.get(i) is some(member)
+    and known.solids.get(member.position) is some(solid)
+    and state.solid_amounts.get(i) is some(amount)
+    and amount > 0.0
+    and @name == solid.name
+    and identical(@grams, amount * solid.molar_mass * F64(millilitres) / 1000.0)
+}
+
+// Every solid that has formed is listed, however little there is of it, and nothing else is.
+spec fn lists_solids(
+  crystals: [Crystal],
+  known: Constants,
+  mixture: Mixture,
+  state: State,
+  millilitres: Int,
+) -> Bool {
+  crystals.size == state.solid_amounts.count(amount => amount > 0.0)
+    and (every i, amount in state.solid_amounts {
+      if amount > 0.0 {
+        any crystal in crystals { crystal.is_solid(known, mixture, state, i, millilitres) }
+      }
+    })
+    and every crystal in crystals {
+      any i in 0..state.solid_amounts.size {
+        crystal.is_solid(known, mixture, state, i, millilitres)
+      }
+    }
+}
+
 // Forecasts a recipe that's been made up to `millilitres` in all.
 pub fn Forecast.new(
   known: Constants,
@@ -80,6 +118,22 @@ pub fn Forecast.new(
     result.verdict() != :uncertain
   }
 
+  // What's reported is the solver's state for this very bottle, and that state passed its check.
+  spec bottle = Mixture(known, recipe.totals(millilitres), known.nearest_covered(temperature))
+  claim (result.contents is none) == (solver.solve(bottle) is none)
+  claim if result.contents is some(found) {
+    solver.solve(bottle) is some(state)
+      and bottle.is_consistent(state)
+      and lists_solids(found.crystals, known, bottle, state, millilitres)
+      and identical(found.ionic_strength, state.ionic_strength)
+      and identical(found.ph, state.ph())
+  }
+
+  // A bottle with any solid in it is never declared clear.
+  claim if result.verdict() == :clear {
+    solver.solve(bottle) is some(state) and not state.solid_amounts.any(amount => amount > 0.0)
+  }
+
   var doubts = List<Doubt>()
   if temperature < known.coldest() { doubts.push(:too_cold) }
   if temperature > known.warmest() { doubts.push(:too_warm) }
@@ -109,24 +163,43 @@ fn contents_of(
 
   mixture = Mixture(known, recipe.totals(millilitres), temperature)
   state = try solver.solve(mixture)
-  var crystals = List<Crystal>()
-  for i, amount in state.solid_amounts {
-    solid = known.solids[mixture.solids[i].position]
-    if amount > 0.0 {
-      crystals.push(Crystal { name: solid.name, grams: weigh(solid, amount, millilitres) })
-    }
-  }
-
-  crystals.sort_by(crystal => -crystal.grams)
   Contents {
     temperature,
     ph: state.ph(),
     ionic_strength: state.ionic_strength,
-    crystals,
+    crystals: crystals(known, mixture, state, millilitres),
     dissolved: dissolved(known, mixture, state),
     saturations: saturations(known, mixture, state),
     unchecked: unchecked(known, mixture),
   }
+}
+
+fn crystals(known: Constants, mixture: Mixture, state: State, millilitres: Int) -> List<Crystal> {
+  require millilitres > 0
+
+  claim lists_solids(result, known, mixture, state, millilitres)
+
+  var crop = List<Crystal>()
+  for i, amount in state.solid_amounts {
+    invariant crop.size == state.solid_amounts[..i].count(each => each > 0.0)
+    invariant every j in 0..i {
+      if state.solid_amounts[j] > 0.0 {
+        any crystal in crop { crystal.is_solid(known, mixture, state, j, millilitres) }
+      }
+    }
+
+    invariant every crystal in crop {
+      any j in 0..i { crystal.is_solid(known, mixture, state, j, millilitres) }
+    }
+
+    solid = known.solids[mixture.solids[i].position]
+    if amount > 0.0 {
+      crop.push(Crystal { name: solid.name, grams: weigh(solid, amount, millilitres) })
+      prove crop[crop.size - 1].is_solid(known, mixture, state, i, millilitres)
+    }
+  }
+
+  crop.sorted_by(crystal => -crystal.grams)
 }
 
 fn dissolved(known: Constants, mixture: Mixture, state: State) -> List<Level> {

@@ -26,6 +26,32 @@ test "crystals are weighed for the whole bottle, with their water, and the heavi
     == "soda ice 420.81, sylvite 10.00"
 }
 
+// Ten litres hold 14.332 mg of it.
+test "a few milligrams of crystals in a large bottle aren't clear" {
+  known = constants_file.parse("""
+    {samples.table_text.replace("components:", "components: Ag+")}
+    solid: silver chloride | 143.32 | Ag+ + Cl- | 10 10 10
+    """)
+  cloudy = Forecast(known, samples.recipe(known, "silver chloride: 25 mg"), 10_000, 20)
+  some([crystal]) = cloudy.contents?.crystals else panic("expected one kind of crystal")
+  expect cloudy.verdict() == :crystals and crystal.name == "silver chloride"
+  expect crystal.grams.is_near(0.025 - 0.014332, 1e-9)
+}
+
+// A litre holds 10^(2 - pK / 2) g of sylvite, so the smallest crop here is a picogram a litre.
+test "a millionth too much of a salt comes out, however little of it dissolves" {
+  pk = 2 * each(0..=8)
+  known = samples.with_sylvite("{pk} {pk} {pk}")
+  soluble = 10.0.powi(2 - pk / 2)
+  recipe = samples.recipe(known, "sylvite: {(soluble * 1e6).to_fixed(0)} g")
+  expect Forecast(known, recipe, 1_000_001_000, 20).verdict() == :clear
+
+  cloudy = Forecast(known, recipe, 999_999_000, 20)
+  expect cloudy.verdict() == :crystals
+  expect cloudy.contents?.crystals is some([crystal])
+    and (crystal.grams / soluble).is_near(1.0, 1e-3)
+}
+
 test "the ends of the table's temperatures are covered, and a tenth further isn't" {
   expect forecast("", each(0, 40)).verdict() == :clear
   expect forecast("", each(-0.1, -500)).doubts == [:too_cold]
