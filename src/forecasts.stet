@@ -134,6 +134,17 @@ pub fn Forecast.new(
     solver.solve(bottle) is some(state) and not state.solid_amounts.any(amount => amount > 0.0)
   }
 
+  // Nor is one that holds more of any of the table's salts than will dissolve.
+  claim if result.verdict() == :clear {
+    solver.solve(bottle) is some(state) and every position, solid in known.solids {
+      if mixtures.has_parts_for(solid.formula, recipe.totals(millilitres)) {
+        any member in bottle.solids {
+          member.position == position and member.ln_activity(state) <= 1e-8
+        }
+      }
+    }
+  }
+
   var doubts = List<Doubt>()
   if temperature < known.coldest() { doubts.push(:too_cold) }
   if temperature > known.warmest() { doubts.push(:too_warm) }

@@ -28,12 +28,49 @@ pub data State {
 
 pub const ln_10 = 10.0.ln()
 
+// Whether the solution has some of each component that this is made of. Water always has H+.
+pub spec fn has_parts_for(formula: Formula, totals: [F64]) -> Bool {
+  every i in 1..formula.counts.size {
+    formula.counts[i] == 0 or (totals.get(i) is some(total) and total != 0.0)
+  }
+}
+
 // `totals` has the mol/L of each of the table's components.
 pub fn Mixture.new(known: Constants, totals: [F64], temperature: Celsius) -> Mixture {
   require known.coldest() <= temperature <= known.warmest()
 
+  // None of the table's solids or species is overlooked, unless the solution lacks a part of it.
+  claim every position, solid in known.solids {
+    has_parts_for(solid.formula, totals) == result.solids.any(member => member.position == position)
+  }
+
+  claim every position, each in known.species {
+    has_parts_for(each.formula, totals) == result.species.any(member => member.position == position)
+  }
+
+  // Each has its own constant, at this temperature.
+  claim every member in result.solids {
+    known.solids.get(member.position) is some(solid)
+      and identical(member.ln_k, ln_10 * known.log_k(solid.formula, temperature))
+  }
+
+  claim every member in result.species {
+    known.species.get(member.position) is some(each)
+      and identical(member.ln_k, ln_10 * known.log_k(each.formula, temperature))
+      and identical(member.charge, F64(each.charge))
+  }
+
+  // No component is left out, however little there is of it.
+  claim every total in totals {
+    if total > 0.0 { result.totals.has(total) }
+  }
+
   var present = List<Size>(), species = List<Member>(), solids = List<Member>()
   for position, total in totals {
+    invariant every i in 0..position {
+      if totals[i] > 0.0 { present.has(i) }
+    }
+
     if position == proton or total > 0.0 { present.push(position) }
   }
 
@@ -60,6 +97,8 @@ pub fn Mixture.new(known: Constants, totals: [F64], temperature: Celsius) -> Mix
 }
 
 fn can_form(formula: Formula, totals: [F64]) -> Bool {
+  claim result == has_parts_for(formula, totals)
+
   for i, count in formula.counts {
     if count != 0 and i != proton and totals[i] == 0.0 { return false }
   }
@@ -91,6 +130,17 @@ const tolerance = 1e-8
 
 // Each test is written so that a NaN fails it.
 pub fn Mixture.is_consistent(self, state: State) -> Bool {
+  // No salt is left dissolved beyond its solubility, and none is out that should have dissolved.
+  // The limit is README.md's, and is written out so that `tolerance` can't loosen it.
+  claim if result {
+    every i, solid in @solids {
+      state.solid_amounts.get(i) is some(amount)
+        and amount >= 0.0
+        and solid.ln_activity(state) <= 1e-8
+        and (amount == 0.0 or solid.ln_activity(state) >= -1e-8)
+    }
+  }
+
   concentrations = @concentrations(state)
   @conserves_components(concentrations, state.solid_amounts)
     and @is_neutral(concentrations)

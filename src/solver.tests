@@ -115,6 +115,27 @@ test "the check rejects the wrong ionic strength" {
   expect not mixture.is_consistent(State { ..solved(mixture), ionic_strength: 0.999 })
 }
 
+// Each case spoils one thing alone, so that no part of the check can hide behind another.
+test "the check allows an error of one part in a billion, and not one in ten million" {
+  var mixture = mixture_of("sylvite: 200 g, acid: 50 g"), state = solved(mixture)
+  (error, is_allowed) = each((1e-9, true), (-1e-9, true), (1e-7, false), (-1e-7, false))
+  match each("component", "crop", "saturation", "strength") {
+    "component" => mixture.totals[each(0..3)] *= 1.0 + error
+    "crop" => state.solid_amounts[0] *= 1.0 + error
+    "saturation" => mixture.solids[0].ln_k += error
+    else => state.ionic_strength *= 1.0 + error
+  }
+
+  expect mixture.is_consistent(state) == is_allowed
+}
+
+test "the check allows as little for a net charge" {
+  (error, is_allowed) = each((1e-9, true), (-1e-9, true), (1e-7, false), (-1e-7, false))
+  var mixture = mixture_of("sylvite: 50 g")
+  mixture.totals[1] *= 1.0 + error
+  expect (solve(mixture) is not none) == is_allowed
+}
+
 // Six ions with random complexes and salts, many of them competing or made of the same things.
 fn random_table(edit rng: random.Rng) -> Text {
   var text = """
