@@ -6,7 +6,9 @@ pub type Celsius = Decimal(1)
 
 // The temperatures that a table may list. Further out, there's no liquid to speak of.
 pub type Listed = Celsius where -50 <= it <= 100
-pub type Temperatures = List<Listed> where it.size >= 2
+
+pub type Temperatures = List<Listed>
+  where it.size >= 2 and every i in 1..it.size { it[i - 1] < it[i] }
 
 pub type MolarMass = F64 where 1.0 <= it <= 100_000.0
 
@@ -30,8 +32,8 @@ pub type ActivityModel = ideal | debye_huckel
 pub const proton = 0
 
 pub data Constants {
-  temperatures: Temperatures,  // In rising order.
-  max_concentration: F64,      // The mol/L of all the components but H+ together.
+  temperatures: Temperatures,
+  max_concentration: F64,  // The mol/L of all the components but H+ together.
   max_ionic_strength: F64,
   activity: ActivityModel,
   component_count: Size,
@@ -44,6 +46,10 @@ pub fn Constants.coldest(self) -> Listed { @temperatures[0] }
 pub fn Constants.warmest(self) -> Listed { @temperatures[@temperatures.size - 1] }
 
 pub fn Constants.nearest_covered(self, temperature: Celsius) -> Celsius {
+  claim if @coldest() <= temperature <= @warmest() { result == temperature }
+  claim if @temperatures.all(listed => temperature < listed) { result == @temperatures.min() }
+  claim if @temperatures.all(listed => temperature > listed) { result == @temperatures.max() }
+
   max(min(temperature, @warmest()), @coldest())
 }
 

@@ -7,6 +7,9 @@ import ./storage { Span }
 // The temperatures that a bottle will see: from the coldest night up to room temperature. If the
 // room's isn't given, it's 20 °C, or as near to that as the table and the night allow.
 pub fn expected_span(known: Constants, cold: Celsius, room: Celsius?) -> Span {
+  claim result.low == cold
+  claim if room is some(given) { result.high == given } else { result.high >= cold }
+
   Span { low: cold, high: room else max(known.nearest_covered(20), cold) }
 }
 
@@ -28,14 +31,72 @@ pub fn Outlook.new(known: Constants, recipe: Recipe, expected: Span) -> Outlook 
 
   claim (result.verdict() == :clear) == storage.stays_clear(known, recipe, recipe.volume, expected)
 
+  // The night's forecast is for the recipe as it's mixed, at the coldest temperature.
+  claim result.expected == expected
+  claim identical(result.night, Forecast(known, recipe, recipe.volume, expected.low))
+
+  // If that's clear and a warmer one isn't, the coldest of those is given too.
+  claim (result.on_the_way is none)
+    == (result.night.verdict() != :clear or result.verdict() == :clear)
+  claim if result.on_the_way is some(forecast) {
+    expected.low < forecast.temperature <= expected.high
+      and identical(forecast, Forecast(known, recipe, recipe.volume, forecast.temperature))
+      and every tenths in expected.low.units..forecast.temperature.units {
+        storage.is_clear(known, recipe, recipe.volume, tenths)
+      }
+  }
+
+  // The bottle stays clear in the storage range, which goes as far as it can each way.
+  claim if result.keeping is some(Keeping { span, just_below }) {
+    known.coldest() <= span.low <= span.high <= known.warmest()
+      and storage.stays_clear(known, recipe, recipe.volume, span)
+      and identical(just_below, Forecast(known, recipe, recipe.volume, span.low - 0.1))
+      and just_below.verdict() != :clear
+      and (span.high == known.warmest()
+        or not storage.is_clear(known, recipe, recipe.volume, span.high.units + 1))
+  }
+
+  // It's the range around the room's temperature, or else the nearest one.
+  spec room = known.nearest_covered(expected.high)
+  claim if storage.is_clear(known, recipe, recipe.volume, room.units) {
+    result.keeping is some(keeping) and keeping.span.low <= room <= keeping.span.high
+  }
+
+  claim if result.keeping is some(keeping) { storage.is_nearest(known, recipe, keeping.span, room) }
+
+  claim if result.keeping is none {
+    every tenths in known.coldest().units..known.warmest().units + 1 {
+      not storage.is_clear(known, recipe, recipe.volume, tenths)
+    }
+  }
+
+  // A bottle that's clear on the shelf never turns cloudy as it cools to the lowest that's advised.
+  claim if storage.is_clear(known, recipe, recipe.volume, room.units) {
+    result.keeping is some(keeping) and every tenths in keeping.span.low.units..room.units {
+      storage.is_clear(known, recipe, recipe.volume, tenths)
+    }
+  }
+
+  // With the advised water, it stays clear from the room down to the night.
+  claim if result.water is some(water) {
+    0 <= water <= 999 * recipe.volume
+      and storage.stays_clear(known, recipe, recipe.volume + water, expected)
+  }
+
+  claim (result.water == 0) == (result.verdict() == :clear)
+
   trouble = storage.first_trouble(known, recipe, recipe.volume, expected)
   night = Forecast(known, recipe, recipe.volume, expected.low)
+  prove (night.verdict() == :clear)
+    == storage.is_clear(known, recipe, recipe.volume, expected.low.units)
+  prove if trouble is none { night.verdict() == :clear }
   on_the_way: Forecast? = if night.verdict() == :clear and trouble is some(temperature) {
     Forecast(known, recipe, recipe.volume, temperature)
   } else {
     none
   }
 
+  prove if on_the_way is some(forecast) { forecast.verdict() != :clear }
   clear = storage.clear_span(known, recipe, known.nearest_covered(expected.high))
   Outlook {
     expected,

@@ -47,3 +47,17 @@ pub fn with_sylvite(pks: Str) -> Constants {
 pub fn recipe(known: Constants, lines: Str) -> Recipe {
   recipes.parse("recipe: Test\nwater to make: 1 L\n{lines.replace(",", "\n")}", known)[0]
 }
+
+// A table whose one solid, "sugar", has no charge and weighs 100 g/mol. A litre holds 10^(2 - pK) g
+// of it, and `pks` has those pK values at 0, 10 and 20 °C.
+pub fn sugar_text(pks: Str) -> Text {
+  """
+    temperatures: 0 10 20
+    max concentration: 10
+    max ionic strength: 6
+    activity: ideal
+    components: S
+    acid: H2O = H+ + OH- | 15 14.5 14
+    solid: sugar | 100 | S | {pks}
+    """
+}

@@ -13,6 +13,8 @@ pub data Span { low: Celsius, high: Celsius }
 pub fn is_clear(known: Constants, recipe: Recipe, millilitres: Int, tenths: Int) -> Bool {
   require millilitres > 0
 
+  claim if result { known.coldest().units <= tenths <= known.warmest().units }
+
   Forecast(known, recipe, millilitres, Celsius.units(tenths)).verdict() == :clear
 }
 
@@ -22,9 +24,8 @@ pub fn clear_span(known: Constants, recipe: Recipe, room: Celsius) -> Span? {
   require known.coldest() <= room <= known.warmest()
 
   claim if result is some(span) {
-    span.low <= span.high and every tenths in span.low.units..span.high.units + 1 {
-      is_clear(known, recipe, recipe.volume, tenths)
-    }
+    known.coldest() <= span.low <= span.high <= known.warmest()
+      and stays_clear(known, recipe, recipe.volume, span)
   }
 
   // It goes as far as it can.
@@ -37,6 +38,9 @@ pub fn clear_span(known: Constants, recipe: Recipe, room: Celsius) -> Span? {
   claim if is_clear(known, recipe, recipe.volume, room.units) {
     result is some(span) and span.low <= room <= span.high
   }
+
+  // Otherwise it's the nearest range above, and only one below if there's none above.
+  claim if result is some(span) { is_nearest(known, recipe, span, room) }
 
   claim if result is none {
     every tenths in known.coldest().units..known.warmest().units + 1 {
@@ -52,6 +56,16 @@ pub fn clear_span(known: Constants, recipe: Recipe, room: Celsius) -> Span? {
   }
 
   Span { low: Celsius.units(low), high: Celsius.units(high) }
+}
+
+// Whether no other clear temperature would be chosen before this span's, starting from the room's.
+pub spec fn is_nearest(known: Constants, recipe: Recipe, span: Span, room: Celsius) -> Bool {
+  (every tenths in room.units..span.low.units {
+    not is_clear(known, recipe, recipe.volume, tenths)
+  })
+    and (room <= span.high or every tenths in span.high.units + 1..known.warmest().units + 1 {
+      not is_clear(known, recipe, recipe.volume, tenths)
+    })
 }
 
 fn clear_near(known: Constants, recipe: Recipe, room: Celsius) -> Int? {
@@ -83,6 +97,10 @@ pub fn first_trouble(known: Constants, recipe: Recipe, millilitres: Int, span: S
     span.low <= trouble <= span.high and not is_clear(known, recipe, millilitres, trouble.units)
   }
 
+  claim if result is some(trouble) {
+    every tenths in span.low.units..trouble.units { is_clear(known, recipe, millilitres, tenths) }
+  }
+
   for tenths in span.low.units..=span.high.units {
     if not is_clear(known, recipe, millilitres, tenths) { return Celsius.units(tenths) }
   }
@@ -99,7 +117,7 @@ pub fn water_needed(known: Constants, recipe: Recipe, span: Span) -> Int? {
   require span.low <= span.high
 
   claim if result is some(water) {
-    water >= 0 and stays_clear(known, recipe, recipe.volume + water, span)
+    0 <= water <= 999 * recipe.volume and stays_clear(known, recipe, recipe.volume + water, span)
   }
 
   claim (result == 0) == stays_clear(known, recipe, recipe.volume, span)

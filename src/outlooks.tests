@@ -1,0 +1,42 @@
+import ./constants_file
+import ./samples
+
+// Half a mole of this sugar is cloudy from 3.0 to 16.9 °C, and clear on both sides of that.
+fn cloudy_between(low: Celsius, high: Celsius) -> Outlook {
+  known = constants_file.parse(samples.sugar_text("0 1 0"))
+  Outlook(known, samples.recipe(known, "sugar: 50 g"), Span { low, high })
+}
+
+test "the storage range is the one around the room, even if the night is in another" {
+  outlook = cloudy_between(1, 20)
+  expect outlook.night.verdict() == :clear and outlook.verdict() == :crystals
+  expect outlook.on_the_way?.temperature == 3
+  expect outlook.keeping?.span == Span { low: 17, high: 20 }
+  expect outlook.keeping?.just_below.temperature == 16.9
+}
+
+test "a room that's cloudy, or beyond the table, gets the nearest range" {
+  expect cloudy_between(1, 2.9).keeping?.span == Span { low: 0, high: 2.9 }
+  expect cloudy_between(1, each(3, 16.9, 25)).keeping?.span == Span { low: 17, high: 20 }
+  expect cloudy_between(-9, -5).keeping?.span == Span { low: 0, high: 2.9 }
+}
+
+// A litre holds 10 g at 10 °C.
+test "the water is for the worst temperature between the night and the room" {
+  expect cloudy_between(1, 20).water is some(water) and 4000 <= water <= 4050
+  expect cloudy_between(0, 2.9).water == 0
+  expect cloudy_between(17, 20).water == 0
+}
+
+fn room_for(temperatures: Str, cold: Celsius) -> Celsius {
+  known = constants_file.parse(samples.table_text.replace("0 20 40", temperatures))
+  expected_span(known, cold, none).high
+}
+
+test room_for {
+  "0 20 40", 5  => 20
+  "0 20 40", 25 => 25
+  "0 5 10", 5   => 10
+  "0 5 10", 15  => 15
+  "30 35 40", 5 => 30
+}
