@@ -85,6 +85,11 @@ pub fn Outlook.new(known: Constants, recipe: Recipe, expected: Span) -> Outlook 
 
   claim (result.water == 0) == (result.verdict() == :clear)
 
+  // No less would do, to within 1%. If none is advised, that goes for up to 1,000 times the volume.
+  claim every volume in recipe.volume..recipe.volume + (result.water else (999 * recipe.volume)) {
+    storage.is_nearly_ruled_out(known, recipe, volume, expected)
+  }
+
   trouble = storage.first_trouble(known, recipe, recipe.volume, expected)
   night = Forecast(known, recipe, recipe.volume, expected.low)
   prove (night.verdict() == :clear)

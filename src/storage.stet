@@ -111,6 +111,20 @@ pub fn first_trouble(known: Constants, recipe: Recipe, millilitres: Int, span: S
 // The search for a dilution ends at this many times the recipe's volume.
 pub const max_dilution = 1000
 
+// Whether the bottle isn't clear over the span at some volume that's within 1% below this one.
+pub spec fn is_nearly_ruled_out(
+  known: Constants,
+  recipe: Recipe,
+  millilitres: Int,
+  span: Span,
+) -> Bool {
+  require millilitres <= 1000 * recipe.volume
+
+  any tried in recipe.volume..millilitres + 1 {
+    100 * (millilitres - tried) < tried and not stays_clear(known, recipe, tried, span)
+  }
+}
+
 // The fewest mL of added water that keep the bottle clear over the whole span, to within 1% of the
 // final volume. Water shifts the pH and can bring a solid out, so this doesn't bisect either.
 pub fn water_needed(known: Constants, recipe: Recipe, span: Span) -> Int? {
@@ -122,17 +136,26 @@ pub fn water_needed(known: Constants, recipe: Recipe, span: Span) -> Int? {
 
   claim (result == 0) == stays_clear(known, recipe, recipe.volume, span)
 
+  // The search passes over no 1% stretch of volumes that would all have done.
+  claim every volume in recipe.volume..recipe.volume + (result else (999 * recipe.volume)) {
+    is_nearly_ruled_out(known, recipe, volume, span)
+  }
+
   // The temperature that spoiled one volume usually spoils the next, so it's tried first.
   var millilitres: Int = recipe.volume, suspect = span.low
   while millilitres <= max_dilution * recipe.volume {
     invariant span.low <= suspect <= span.high
     invariant millilitres == recipe.volume or not stays_clear(known, recipe, recipe.volume, span)
+    invariant every volume in recipe.volume..min(millilitres, 1000 * recipe.volume + 1) {
+      is_nearly_ruled_out(known, recipe, volume, span)
+    }
 
     if is_clear(known, recipe, millilitres, suspect.units) {
       suspect =
         first_trouble(known, recipe, millilitres, span) else return millilitres - recipe.volume
     }
 
+    prove not stays_clear(known, recipe, millilitres, span)
     millilitres += max(millilitres / 100, 1)
   }
 

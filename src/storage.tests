@@ -57,3 +57,17 @@ test "no water is advised for temperatures beyond the table, or a salt that won'
   expect water_for(samples.known(), "", 39, 40.1) is none
   expect water_for(with_sylvite("9 9 9"), "sylvite: 50 g", 0) is none
 }
+
+// A litre holds 0.1 g.
+test "the search for water goes as far as a thousand times the volume" {
+  known = with_sylvite("6 6 6")
+  expect water_for(known, "sylvite: 98 g", 20) is some(water) and 979_000 <= water <= 989_000
+  expect water_for(known, "sylvite: 100.01 g", 20) is none
+}
+
+// 0.5 g needs 15.8 mL at 0 °C.
+test "a small bottle's water is found to the mL" {
+  known = samples.known()
+  vial = Recipe { ..samples.recipe(known, "sylvite: 0.5 g"), volume: each(1, 2, 15, 16) }
+  expect water_needed(known, vial, Span { low: 0, high: 20 }) == 16 - vial.volume
+}
