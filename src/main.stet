@@ -42,6 +42,21 @@ fn read_file<T: Owned>(file: cli.File, parse: fn(Str) -> T fails Mistake) -> T {
 
 // Reads every file before it prints anything, so a refused input never leaves half a report.
 fn run(options: Options) -> List<Verdict> {
+  // Each report is of its own recipe's outlook, for the temperatures that were asked for.
+  claim before report.recipe_text(known, recipe, outlook, _) {
+    identical(
+      outlook,
+      Outlook(known, recipe, outlooks.expected_span(known, options.cold, options.room)),
+    )
+  }
+
+  // Each of them is printed, and its verdict is passed on for the exit code.
+  claim after report.recipe_text(_, _, outlook, _) returned text {
+    if succeeds {
+      result.has(outlook.verdict()) and any print(printed) returned _ { printed.ends_with(text) }
+    }
+  }
+
   known = read_file(options.constants, text => constants_file.parse(text))
   var shelf = List<Recipe>()
   for file in options.recipes {
@@ -68,11 +83,17 @@ fn print(text: Str) {
 
 fn exit_code(verdicts: [Verdict]) -> u8 {
   claim (result == 0) == verdicts.all(verdict => verdict == :clear)
+  claim (result == 1) == verdicts.has(:crystals)
 
   if verdicts.has(:crystals) { 1 } else if verdicts.has(:uncertain) { 3 } else { 0 }
 }
 
 fn main() -> u8 {
+  // A run that gets as far as a report only exits with 0 if each of its recipes is clear.
+  claim if result == 0 {
+    every report.recipe_text(_, _, outlook, _) returned _ { outlook.verdict() == :clear }
+  }
+
   options = cli.read<Options>("darkroom") catch e { return cli.report(e) }
   verdicts = run(options) catch failure {
     return io.report(2, "darkroom: {system.unquoted_line(failure.message)}")

@@ -7,6 +7,15 @@ import ./recipes { Recipe }
 import ./storage { Span }
 
 pub fn recipe_text(known: Constants, recipe: Recipe, outlook: Outlook, details: Bool) -> Text {
+  // Every report has the outlook's forecasts and advice, whatever follows them.
+  claim result.starts_with(
+    "{recipe.name} ({recipe.volume} mL)\n"
+      + forecast_text(known, outlook.night)
+      + (if outlook.on_the_way is some(forecast) { forecast_text(known, forecast) } else { "" })
+      + "  Lowest clear storage temperature: {keeping_text(known, outlook.keeping)}\n"
+      + "  Dilution for {span_text(outlook.expected)}: {water_text(known, recipe, outlook)}\n"
+  )
+
   var text = "{recipe.name} ({recipe.volume} mL)\n" + forecast_text(known, outlook.night)
   if outlook.on_the_way is some(forecast) { text += forecast_text(known, forecast) }
   text += "  Lowest clear storage temperature: {keeping_text(known, outlook.keeping)}\n"
@@ -28,6 +37,11 @@ fn span_text(span: Span) -> Text {
 }
 
 fn water_text(known: Constants, recipe: Recipe, outlook: Outlook) -> Text {
+  claim (result == "none needed") == (outlook.water == 0)
+  claim if outlook.water is some(water) and water > 0 {
+    result == "add {water} mL of water, to make {recipe.volume + water} mL"
+  }
+
   is_covered = known.coldest() <= outlook.expected.low and outlook.expected.high <= known.warmest()
   match outlook.water {
     some(0) => "none needed"
@@ -38,6 +52,14 @@ fn water_text(known: Constants, recipe: Recipe, outlook: Outlook) -> Text {
 }
 
 fn keeping_text(known: Constants, keeping: Keeping?) -> Text {
+  // The range's top is only left out if it's the table's.
+  claim if keeping is some(Keeping { span, .. }) {
+    result.starts_with("{span.low} °C (")
+      and (span.high >= known.warmest() or result.ends_with("keep it at {span.high} °C or below"))
+  } else {
+    result == "none that the table can vouch for"
+  }
+
   Keeping { span, just_below } = keeping else return "none that the table can vouch for"
   reason = if just_below.verdict() == :crystals and just_below.contents is some(contents) {
     "below that, crystals of {contents.crystals.map(crystal => crystal.name).join(" and ")}"
@@ -55,6 +77,8 @@ fn keeping_text(known: Constants, keeping: Keeping?) -> Text {
 }
 
 fn forecast_text(known: Constants, forecast: Forecast) -> Text {
+  claim result.starts_with("  At {forecast.temperature} °C: {forecast.verdict().name}\n")
+
   var text = "  At {forecast.temperature} °C: {forecast.verdict().name}\n"
   for doubt in forecast.doubts { text += "    {doubt_text(known, doubt)}\n" }
   contents = forecast.contents else return text
