@@ -1,5 +1,8 @@
 // These tests run the real main on a simulated machine.
+import arrays
+import random
 import server/scenarios { CommandResult, run_command, start_command, write_file }
+import ./model { Bottle, degrees }
 import ./samples
 
 fn with_tool(scene: fn()) {
@@ -126,6 +129,40 @@ test "the room is taken to be within the table, unless it's given" with scenario
     expect run_command("table stop").stdout.contains("5.0 to 10.0 °C: none needed")
     expect run_command("table stop --room 20").exit_code == 3
   })
+}
+
+fn expect_model(bottle: Bottle, cold: Int, room: Int) {
+  table = samples.sugar_text(bottle.pks.map(pk => "{pk}").join(" "))
+  recipe = "recipe: Syrup\nsugar: {bottle.grams} g\nwater to make: {bottle.millilitres} mL"
+  write_file("table", table)
+  write_file("syrup", recipe)
+  expect run_command("table syrup --cold {degrees(cold)} --room {degrees(room)}")
+    == CommandResult { exit_code: bottle.exit_code(cold, room), stdout: bottle.report(cold, room) }
+}
+
+// The sugar is least soluble in the cold, in the warm, in the middle and at both ends.
+test "the report matches a plain model, wherever the night and the room fall" with scenarios {
+  pks = each([1.0, 0.5, 0.0], [0.0, 0.5, 1.0], [0.0, 1.0, 0.0], [1.0, 0.0, 1.0])
+  temperatures = [-1, 0, 100, 200, 201]
+  with_tool(() => {
+    for at, cold in temperatures {
+      for room in temperatures[at..] {
+        expect_model(Bottle { pks, grams: 50.0, millilitres: 999 }, cold, room)
+      }
+    }
+  })
+}
+
+// The fractions keep a bottle from being exactly saturated or exactly at the table's limit, where
+// rounding would decide.
+test "the report matches that model for any bottle" (seed: u64) with scenarios {
+  var rng = random.new(seed)
+  millilitres = rng.between(1, 9) * 10.pow(rng.below(4))
+  grams = F64(rng.between(0, millilitres * 12 / 10.pow(rng.between(1, 3)))) + 0.0625
+  pks = arrays.map([0, 1, 2], _ => F64(rng.between(-4, 10)) / 4.0 + 0.015625)
+  cold = rng.between(-10, 205)
+  room = rng.between(cold, 210)
+  with_tool(() => expect_model(Bottle { pks, grams, millilitres }, cold, room))
 }
 
 const example_table: [u8] = embed "../examples/constants.txt"
