@@ -13,7 +13,27 @@ const water = "H2O"
 const max_pk = 200.0
 const max_count = 99
 
+// Whether the reaction on this line, if it's the kind of line that has one, has balanced charges.
+spec fn is_balanced(entry: Entry) -> Bool {
+  match entry.key {
+    "acid" | "complex" => fields_of(entry) is [equation, ..] and reactions.parse(equation) succeeds
+    "solid" | "chemical" =>
+      fields_of(entry) is [_, _, products, ..] and reactions.parse_products(products) succeeds
+    else => true
+  }
+}
+
 pub fn parse(text: Str) -> Constants {
+  // One unbalanced reaction, on any kind of line, is enough to refuse the table.
+  claim if succeeds {
+    every entry in entries.parse(text) { is_balanced(entry) }
+  }
+
+  // No solid is passed over, which could make a cloudy bottle seem clear.
+  claim if succeeds {
+    result.solids.size == entries.parse(text).count(entry => entry.key == "solid")
+  }
+
   lines = entries.parse(text)
   var known = read_settings(lines)
   for entry in lines {

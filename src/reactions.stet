@@ -35,12 +35,23 @@ pub fn Reaction.new(take left: List<Term>, take right: List<Term>) -> Reaction {
 }
 
 pub fn parse(text: Str) -> Reaction {
+  // The sides that are weighed against each other are the ones that were written.
+  claim if text.split('=').list() is [before, after]
+      and parse_side(before) returns left
+      and parse_side(after) returns right {
+    fails == (net_charge(left) != net_charge(right))
+  }
+
   [left, right] = text.split('=').list() else fail Problem.no_equals
   Reaction(parse_side(left), parse_side(right))
 }
 
 // Reads what an uncharged substance dissolves into, such as "2 Na+ + SO3-2 + 7 H2O".
-pub fn parse_products(text: Str) -> Reaction { Reaction([], parse_side(text)) }
+pub fn parse_products(text: Str) -> Reaction {
+  claim if parse_side(text) returns products { fails == (net_charge(products) != 0) }
+
+  Reaction([], parse_side(text))
+}
 
 // Only a plus that stands alone separates two terms, since one that ends a word is a charge.
 fn parse_side(text: Str) -> List<Term> {
@@ -63,8 +74,23 @@ fn parse_term(words: [Str]) -> Term {
 const name_start = ascii_set_where(c => c.is_letter() or c is '(' | '[')
 const name_rest = ascii_set_where(c => c.is_letter() or c.is_digit() or "()[]_".has(c))
 
+// The charge that a name ends with, read from the right.
+spec fn written_charge(name: [u8]) -> Int {
+  match name {
+    [.., '+'] => 1
+    [.., '-'] => -1
+    [.., '+', digit] => Int(digit) - Int('0')
+    [.., '-', digit] => Int('0') - Int(digit)
+    else => 0
+  }
+}
+
 // The size of a charge follows its sign, so NH4+ has one charge and Ca+2 has two.
 pub fn parse_species(word: Str) -> Term {
+  claim if succeeds {
+    result.name == word and result.charge == written_charge(word.bytes)
+  }
+
   first = word.get(0) else fail Problem.not_a_species(word)
   if not name_start.has(first) { fail Problem.not_a_species(word) }
   end = word.bytes.skip(0, name_rest)

@@ -22,9 +22,17 @@ pub fn Recipe.concentration(self, millilitres: Int) -> F64 {
 }
 
 pub fn parse(text: Str, known: Constants) -> List<Recipe> {
+  // No recipe is passed over, or run together with another.
+  claim if succeeds {
+    result.size == entries.parse(text).count(entry => entry.key == "recipe")
+  }
+
   lines = entries.parse(text)
   var recipes = List<Recipe>(), start = 0
   for end in 1..=lines.size {
+    invariant start < end and recipes.size == lines[..start].count(entry => entry.key == "recipe")
+    invariant lines.is_empty() or not lines[start + 1..end].any(entry => entry.key == "recipe")
+
     if end == lines.size or lines[end].key == "recipe" {
       recipes.push(read_recipe(lines[start], lines[start + 1..end], known))
       start = end

@@ -53,3 +53,41 @@ test "a bad recipe is refused at the right line" {
 
   panic("the recipe was accepted")
 }
+
+// What a mole of each puts in, as H+, Na+, K+, Cl-, Ac- and CO3-2.
+table Ingredient | molar_mass: F64 | counts: [Int; 6] {
+  acid           | 100.0           | [1, 0, 0, 1, 0, 0]
+  lye            | 100.0           | [-1, 1, 0, 0, 0, 0]
+  vinegar        | 100.0           | [1, 0, 0, 0, 1, 0]
+  potash         | 100.0           | [0, 0, 2, 0, 0, 1]
+  soda_ice       | 300.0           | [0, 2, 0, 0, 0, 1]
+}
+
+table Unit | grams: F64 {
+  mg       | 0.001
+  g        | 1.0
+  kg       | 1000.0
+}
+
+data Weighing { ingredient: Ingredient, thousandths: u32, unit: Unit }
+
+test "all that's weighed out counts toward the concentration" (
+  weighings: List<Weighing>,
+  volume: Millilitres,
+) {
+  var text = "recipe: Any\nwater to make: {volume} mL\n", totals = [0.0; 6], all = 0.0
+  for Weighing { ingredient, thousandths, unit } in weighings {
+    number = F64(thousandths) / 1000.0
+    text += "{ingredient.name.replace("_", " ")}: {number.to_fixed(3)} {unit.name}\n"
+    molarity = number * unit.grams / ingredient.molar_mass / (F64(volume) / 1000.0)
+    for i, count in ingredient.counts { totals[i] += F64(count) * molarity }
+    all += molarity
+  }
+
+  [recipe] = parse(text, samples.known()) else panic("there's one recipe")
+  for i, total in recipe.totals(volume) {
+    expect total.is_near(totals[i], 1e-12 * if i == 0 { all } else { total })
+  }
+
+  expect recipe.concentration(volume).is_near(totals[1..].sum(), 1e-12 * all)
+}
