@@ -101,14 +101,56 @@ test "one salt matches its formula" (grams: u8, degrees: u8) {
 
 const example_table: Str = embed "../examples/constants.txt"
 
-// The log of the product of these terms' activities at 10 °C, or none if one of them is absent.
+// All that the example lacks: frost, uneven steps, high charges and counts, negative pKs, and new
+// species on either side, beside others that aren't components.
+const awkward_table = """
+  temperatures: -30 -7.5 0 4 45 100
+  max concentration: 10
+  max ionic strength: 8
+  activity: Debye-Hückel
+  components: Na+ K+ Ca+2 Fe+3 Ag+ Cl- Br- CN- S2O3-2 PO4-3 Q
+
+  acid: H2O = H+ + OH-                        | 16.5 15.3 14.9 14.8 13.4 12.3
+  acid: HPO4-2 = H+ + PO4-3                   | 12.9 12.7 12.6 12.5 12.2 12
+  acid: H3PO4 = 2 H+ + HPO4-2                 | 9.2 9.3 9.4 9.3 9.5 9.9
+  acid: H+ + CN- = HCN                        | -10.2 -9.9 -9.8 -9.6 -8.8 -8
+  acid: Fe+3 + H2O = FeOH+2 + H+              | 3.5 3 2.8 2.7 1.8 1
+  acid: QH+ + OH- = Q + H2O                   | -6 -5 -4.5 -4 -5 -3
+  complex: Fe+3 + 6 HCN = Fe(CN)6-3 + 6 H+    | 14 13 12.5 12 11 10
+  complex: Ag(S2O3)3-5 = Ag+ + 3 S2O3-2       | 16 15 14.5 14 13 11
+  complex: CaPO4- + H3PO4 = Ca+2 + 2 HPO4-2 + H+ | 3 3.5 4 3.5 3 2
+
+  solid: halite         | 58.44  | Na+ + Cl-                   | -0.8 -0.9 -1 -1 -1.1 -1.2
+  solid: silver bromide | 187.77 | Ag+ + Br-                   | 15 14 13.6 13.4 11.4 9.3
+  solid: apatite        | 502.31 | 5 Ca+2 + 3 PO4-3 + OH-      | 55 56 57 57 58 60
+  solid: rust           | 106.87 | FeOH+2 + 2 OH-              | 28 27.5 27 27 26 25
+  solid: red prussiate  | 329.24 | 3 K+ + Fe(CN)6-3            | 6 4 3.5 3 2 1
+  solid: hypo           | 248.18 | 2 Na+ + S2O3-2 + 5 H2O      | 3 1.5 1 0.8 -0.5 -1
+  solid: base           | 150    | Q                           | 2 1.5 1 1.2 0.5 0
+
+  chemical: acid        | 36.46  | H+ + Cl-
+  chemical: phosphoric  | 98     | H3PO4
+  """
+
+// What a line's pK values come to at this temperature.
+fn pk_at(known: Constants, pks: Str, temperature: Celsius) -> F64 {
+  values = pks.words().map(word => word.to_float() else panic("not a number"))
+  inverses = known.temperatures.map(listed => 1.0 / (273.15 + F64(listed)))
+  at = known.temperatures.count(listed => listed <= temperature) - 1
+  if known.temperatures[at] == temperature { return values[at] }
+  slope = (values[at + 1] - values[at]) / (inverses[at + 1] - inverses[at])
+  values[at] + slope * (1.0 / (273.15 + F64(temperature)) - inverses[at])
+}
+
+// The log of the product of these terms' activities, or none if one of them is absent.
 fn Contents.log_product(self, terms: [Term]) -> F64? {
   root = @ionic_strength.sqrt()
+  slope = 0.4913 + F64(@temperature) * (6.08e-4 + 5.95e-6 * F64(@temperature))
   var sum = 0.0
   for term in terms {
     if term.name == "H2O" { continue }
     level = try @dissolved.first_where(level => level.name == term.name)
-    log_gamma = -0.497975 * F64(term.charge * term.charge) * root / (1.0 + 1.5 * root)
+    log_gamma = -slope * F64(term.charge * term.charge) * root / (1.0 + 1.5 * root)
     sum += F64(term.count) * (level.value.log10() + log_gamma)
   }
 
@@ -117,43 +159,74 @@ fn Contents.log_product(self, terms: [Term]) -> F64? {
 
 // This goes back to the lines of the table, so it doesn't share the reader's or the solver's
 // algebra.
-test "any recipe meets the example table's reactions as they're written" (seed: u64) {
+fn expect_as_written(table: Str, seed: u64) {
   var rng = random.new(seed), lines = ""
-  known = constants_file.parse(example_table)
+  known = constants_file.parse(table)
   for substance in rng.sample(known.chemicals + known.solids, 6) {
     lines += "{substance.name}: {rng.between(1, 150)} g\n"
   }
 
   recipe = samples.recipe(known, lines)
-  found = Forecast(known, recipe, 1000, 10).contents else panic("unsolved")
-  for entry in entries.parse(example_table) {
-    if entry.key != "acid" and entry.key != "solid" { continue }
+  expect recipe.concentration(1000).is_near(recipe.moles[1..].sum(), 1e-9)
+  between = Celsius.units(rng.between(known.coldest().units, known.warmest().units))
+  for temperature in known.temperatures + [between] {
+    found = Forecast(known, recipe, 1000, temperature).contents else panic("unsolved")
+    found.expect_equilibrium(known, table)
+    found.expect_balances(known, recipe)
+  }
+}
+
+fn Contents.expect_equilibrium(self, known: Constants, table: Str) {
+  for entry in entries.parse(table) {
+    if entry.key is not "acid" | "complex" | "solid" { continue }
     fields = entry.value.split('|').map(field => field.trim())
-    pk = fields[fields.size - 1].words().list()[1].to_float() else panic("not a number")
-    if entry.key == "acid" {
-      reaction = reactions.parse(fields[0])
-      left = found.log_product(reaction.left) else continue
-      right = found.log_product(reaction.right) else continue
-      expect (right - left).is_near(-pk, 1e-7)
-    } else {
-      product = found.log_product(reactions.parse_products(fields[2]).right) else continue
-      has_formed = found.crystals.any(crystal => crystal.name == fields[0])
+    pk = pk_at(known, fields[fields.size - 1], @temperature)
+    if entry.key == "solid" {
+      product = @log_product(reactions.parse_products(fields[2]).right) else continue
+      has_formed = @crystals.any(crystal => crystal.name == fields[0])
       expect if has_formed { product.is_near(-pk, 1e-7) } else { product <= -pk + 1e-7 }
+      expect @saturations.any(
+        level => level.name == fields[0] and level.value.is_near(product + pk, 1e-7)
+      )
+    } else {
+      reaction = reactions.parse(fields[0])
+      left = @log_product(reaction.left) else continue
+      right = @log_product(reaction.right) else continue
+      expect (right - left).is_near(-pk, 1e-7)
     }
   }
+}
+
+fn Contents.expect_balances(self, known: Constants, recipe: Recipe) {
+  var net_charge = 0.0, strength = 0.0
+  for level in @dissolved {
+    charge = F64(reactions.parse_species(level.name).charge)
+    net_charge += charge * level.value
+    strength += charge * charge * level.value / 2.0
+  }
+
+  expect net_charge.is_near(0.0, 1e-7) and @ionic_strength.is_near(strength, 1e-7)
 
   // Weighing the reported crystals back into the liquid gives the recipe again.
   for component in 1..known.component_count {
     in_liquid = known.species.sum(species => {
-      level = found.dissolved.first_where(level => level.name == species.name)
+      level = @dissolved.first_where(level => level.name == species.name)
       F64(species.formula.counts[component]) * (level?.value else 0.0)
     })
 
-    in_crystals = found.crystals.sum(crystal => {
+    in_crystals = @crystals.sum(crystal => {
       solid = known.substance(crystal.name) else panic("not in the table")
       F64(solid.formula.counts[component]) * crystal.grams / solid.molar_mass
     })
 
     expect (in_liquid + in_crystals).is_near(recipe.moles[component], 1e-7)
   }
+}
+
+test "any recipe meets the example table's reactions as they're written" (seed: u64) {
+  expect_as_written(example_table, seed)
+}
+
+test "any recipe meets an awkward table's reactions as they're written" (seed: u64) {
+  expect_as_written(awkward_table, seed)
 }
