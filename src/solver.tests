@@ -129,6 +129,13 @@ test "the check allows an error of one part in a billion, and not one in ten mil
   expect mixture.is_consistent(state) == is_allowed
 }
 
+test "the check weighs each component on its own scale, however scarce it is" {
+  var mixture = mixture_of("sylvite: 50 g, acetate: 0.001 mg, potash: 0.002 mg")
+  state = solved(mixture)
+  mixture.totals[each(1..6)] *= 1.0 + each(1e-7, -1e-7, F64.infinity())
+  expect not mixture.is_consistent(state)
+}
+
 test "the check allows as little for a net charge" {
   (error, is_allowed) = each((1e-9, true), (-1e-9, true), (1e-7, false), (-1e-7, false))
   var mixture = mixture_of("sylvite: 50 g")
