@@ -42,6 +42,14 @@ fn read_file<T: Owned>(file: cli.File, parse: fn(Str) -> T fails Mistake) -> T {
 
 // Reads every file before it prints anything, so a refused input never leaves half a report.
 fn run(options: Options) -> List<Verdict> {
+  // Every file of recipes is read, and every recipe in it is reported.
+  claim if succeeds { recipes.parse.calls.size == options.recipes.size }
+  claim after recipes.parse(_, _) returned found {
+    fails or every recipe in found {
+      any report.recipe_text(_, reported, _, _) returned _ { identical(reported, recipe) }
+    }
+  }
+
   // Each report is of its own recipe's outlook, for the temperatures that were asked for.
   claim before report.recipe_text(known, recipe, outlook, _) {
     identical(
@@ -60,12 +68,22 @@ fn run(options: Options) -> List<Verdict> {
   known = read_file(options.constants, text => constants_file.parse(text))
   var shelf = List<Recipe>()
   for file in options.recipes {
+    invariant every recipes.parse(_, _) returned found {
+      every recipe in found {
+        any each in shelf { identical(each, recipe) }
+      }
+    }
+
     shelf.append(read_file(file, text => recipes.parse(text, known)))
   }
 
   expected = outlooks.expected_span(known, options.cold, options.room)
   var verdicts = List<Verdict>()
-  for recipe in shelf {
+  for at, recipe in shelf {
+    invariant every each in shelf[..at] {
+      any report.recipe_text(_, reported, _, _) returned _ { identical(reported, each) }
+    }
+
     outlook = Outlook(known, recipe, expected)
     gap = if verdicts.is_empty() { "" } else { "\n" }
     print(gap + report.recipe_text(known, recipe, outlook, options.details))

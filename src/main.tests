@@ -108,6 +108,67 @@ test "--details lists the ions and the salts that could form" with scenarios {
   })
 }
 
+// Starch is as soluble as the sugar, and twice as heavy. Candy never forms.
+fn with_sweets(lines: Str, scene: fn()) {
+  table = samples.sugar_text("1 0.5 0").replace("components: S", "components: S T")
+  with_tool(() => {
+    write_file(
+      "table",
+      "{table}\nsolid: candy | 300 | S + T | 0 0 0\nsolid: starch | 200 | T | 1 0.5 0",
+    )
+    write_file("sweets", "recipe: Sweets\n{lines}\nwater to make: 1 L")
+    scene()
+  })
+}
+
+test "every kind of crystal is named" with scenarios {
+  start = """
+    Sweets (1000 mL)
+      At 0.0 °C: crystals
+        80.00 g of starch
+        40.00 g of sugar
+        pH 7.50, ionic strength 0.00 mol/L
+      Lowest clear storage temperature: 13.9 °C (below that, crystals of starch and sugar)
+
+    """
+  with_sweets("sugar: 50 g\nstarch: 100 g", () => {
+    expect run_command("table sweets --cold 0").stdout.starts_with(start)
+  })
+}
+
+test "--details lists the salt that's nearest to coming out first" with scenarios {
+  details = """
+      Dissolved at 20.0 °C, in mol/L:
+        T    0.500000
+        S    0.000900
+        H+      trace
+        OH-     trace
+      Saturation at 20.0 °C, where 100% makes crystals:
+        starch  50.0%
+        sugar    0.1%
+        candy    0.0%
+
+    """
+  with_sweets("sugar: 90 mg\nstarch: 100 g", () => {
+    expect run_command("table sweets --cold 20 --details").stdout.ends_with(details)
+  })
+}
+
+test "every reason for doubt is given" with scenarios {
+  start = """
+    Sludge (1000 mL)
+      At 41.0 °C: uncertain
+        The table goes no warmer than 40.0 °C.
+        The concentration is 14.00 mol/L, over the table's limit of 10.
+        The ionic strength is 7.00 mol/L, over the table's limit of 6.
+
+    """
+  with_tool(() => {
+    write_file("sludge", "recipe: Sludge\nacetate: 700 g\nwater to make: 1 L")
+    expect run_command("table sludge --cold 41").stdout.starts_with(start)
+  })
+}
+
 test "a mixture that can't be solved gets no figures and no advice" with scenarios {
   stdout = """
     Brine (1000 mL)

@@ -78,6 +78,11 @@ fn keeping_text(known: Constants, keeping: Keeping?) -> Text {
 
 fn forecast_text(known: Constants, forecast: Forecast) -> Text {
   claim result.starts_with("  At {forecast.temperature} °C: {forecast.verdict().name}\n")
+  claim if forecast.contents is some(found) {
+    result.ends_with(
+      contents_text(found, if forecast.verdict() == :uncertain { "      " } else { "    " })
+    )
+  }
 
   var text = "  At {forecast.temperature} °C: {forecast.verdict().name}\n"
   for doubt in forecast.doubts { text += "    {doubt_text(known, doubt)}\n" }
@@ -101,6 +106,11 @@ fn over_limit(quantity: Str, found: F64, limit: F64) -> Text {
 }
 
 fn contents_text(contents: Contents, indent: Str) -> Text {
+  // Each crystal has a line.
+  claim result.bytes.starts_with(
+    contents.crystals.flat_map(each => "{indent}{grams_text(each.grams)} of {each.name}\n".bytes)
+  )
+
   var text = ""
   for crystal in contents.crystals {
     text += "{indent}{grams_text(crystal.grams)} of {crystal.name}\n"
@@ -138,6 +148,7 @@ fn grams_text(grams: F64) -> Text {
 
 test grams_text {
   1e-9    => "less than 0.01 g"
+  0.0099  => "less than 0.01 g"
   0.01    => "0.01 g"
   420.812 => "420.81 g"
 }
