@@ -32,6 +32,8 @@
   `--cold`. A `--room` below `--cold` is refused.
 - Dilutions are tried in steps of 1% of the volume, or 1 mL if that's more, up to 1,000 times the
   recipe's volume. A recipe that's too concentrated for the table is diluted into its range.
+- If the constants make two sets of salts exactly as stable as each other, the report gives one of
+  them. A salt that's exactly at its solubility may be given as clear, or as less than 0.01 g.
 - The report has a note for each recipe with a component that's in none of the solids that could form.
 - Only charges are balanced. A species' name is a label, so its atoms aren't counted.
 - A new species has a count of 1 in its reaction, and can't hold a negative amount of any component

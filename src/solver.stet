@@ -31,14 +31,16 @@ pub fn solve(mixture: Mixture) -> State? {
 
 fn search(mixture: Mixture) -> State? {
   var state = first_guess(mixture), present = List<Int>()
+  var by_amount = List.filled_by(mixture.species.size, i => i)
   for _ in 0..max_steps {
-    step = newton_step(mixture, state, present)
+    step = newton_step(mixture, state, present, edit by_amount)
     if not step.species_changes.all(change => change.is_finite()) { return none }
     largest = step.species_changes.map(change => change.abs()).max() else panic("there's always H+")
     if largest > precision {
       // However large the full step is, this much of it is sure to go downhill.
       advance(mixture, edit state, edit present, step, largest.log1p() / largest)
-    } else if most_negative(step.present_amounts) is some(at) {
+    } else if most_negative(step.present_amounts) is some(at)
+        and not would_return(mixture, state, present, edit by_amount, at) {
       present.remove(at)
     } else {
       strength = mixture.ionic_strength(mixture.concentrations(state))
@@ -47,7 +49,10 @@ fn search(mixture: Mixture) -> State? {
         continue
       }
 
-      for at, solid in present { state.solid_amounts[solid] = step.present_amounts[at] }
+      for at, solid in present {
+        state.solid_amounts[solid] = max(step.present_amounts[at], 0.0)
+      }
+
       return state
     }
   }
@@ -58,6 +63,19 @@ fn search(mixture: Mixture) -> State? {
 fn most_negative(amounts: [F64]) -> Int? {
   at = try amounts.find_min_by(amount => amount)
   if amounts[at] < 0.0 { at } else { none }
+}
+
+// Whether the next step would add this solid again if it were removed. The liquid is then just
+// saturated with it, and its negative amount is a rounding error for 0.
+fn would_return(
+  mixture: Mixture,
+  state: State,
+  present: [Int],
+  edit by_amount: List<Int>,
+  at: Int,
+) -> Bool {
+  others = present.filter(solid => solid != present[at])
+  newton_step(mixture, state, others, edit by_amount).solid_changes[present[at]] > 0.0
 }
 
 // Goes `length` of the way along a step. If a solid saturates sooner, it stops there and adds it.
@@ -123,10 +141,13 @@ data Step {
 //
 // A solid that's a combination of those present, such as another hydrate of one, gets a change of
 // exactly 0. So it's never added beside them, and all that are present fit in the basis.
-fn newton_step(mixture: Mixture, state: State, present: [Int]) -> Step {
+fn newton_step(mixture: Mixture, state: State, present: [Int], edit by_amount: List<Int>) -> Step {
   concentrations = mixture.concentrations(state)
   first_solid = mixture.species.size
-  by_amount = List.filled_by(first_solid, i => i).sorted_by(i => -concentrations[i])
+  if not is_roughly_falling(by_amount, concentrations) {
+    by_amount.sort_by(i => -concentrations[i])
+  }
+
   var rows = mixture.species.map(each => each.counts) + mixture.solids.map(each => each.counts)
   linear.change_basis(edit rows, present.map(solid => first_solid + solid) + by_amount)
 
@@ -138,6 +159,18 @@ fn newton_step(mixture: Mixture, state: State, present: [Int]) -> Step {
     solid_changes: rows[first_solid..].map(row => linear.dot(row[fixed..], direction)),
     present_amounts: missing[..fixed],
   }
+}
+
+// Each basis rounds the totals in its own way. If two species that nearly tie kept changing places,
+// each step would undo the last one. So an order is kept until it's wrong by a factor of two.
+fn is_roughly_falling(order: [Int], concentrations: [F64]) -> Bool {
+  var least = F64.infinity()
+  for species in order {
+    if concentrations[species] > 2.0 * least { return false }
+    least = min(least, concentrations[species])
+  }
+
+  true
 }
 
 // How much of each part of the basis the dissolved species don't account for.

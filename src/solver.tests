@@ -187,7 +187,7 @@ fn random_pks(edit rng: random.Rng) -> Text {
   "{pk} {pk + rng.between(-1, 1)}"
 }
 
-test "the solver settles any mixture of competing salts" (seed: u64) {
+fn expect_settles(seed: u64) {
   var rng = random.new(seed)
   known = constants_file.parse(random_table(edit rng))
   var lines = ""
@@ -199,4 +199,46 @@ test "the solver settles any mixture of competing salts" (seed: u64) {
   for degrees in [0, 15, 40] {
     expect solve(Mixture(known, totals, Celsius(degrees))) is not none
   }
+}
+
+test "the solver settles any mixture of competing salts" (seed: u64) { expect_settles(seed) }
+
+// The first has two species that tie, and the others have a salt that's exactly at its solubility.
+test "the solver settles mixtures that rounding could send round in circles" {
+  expect_settles(each(1577393878, 412231, 2746060))
+}
+
+fn solved_at_zero(table_lines: Str, recipe_lines: Str) -> State {
+  known = constants_file.parse("""
+    temperatures: 0 40
+    max concentration: 10
+    max ionic strength: 10
+    activity: debye-huckel
+    acid: H2O = H+ + OH- | 15 13.5
+    {table_lines}
+    """)
+  solved(Mixture(known, samples.recipe(known, recipe_lines).totals(1000), 0))
+}
+
+test "two salts that barely dissolve are settled, though each one's ions tie" {
+  table = """
+    components: M+ N+2 A-2 B-3
+    complex: X- = N+2 + A-2 + OH- | 3 4
+    solid: one | 100 | M+ + A-2 + H+ | 29 30
+    solid: two | 100 | N+2 + B-3 + H+ | 26 25
+    """
+  amounts = solved_at_zero(table, "two: 10 mg, one: 100 g").solid_amounts
+  expect amounts[0].is_near(1.0, 1e-9) and amounts[1].is_near(1e-4, 1e-9)
+}
+
+// The search begins with no ionic strength, and there 0.01³ is exactly the solubility product.
+test "a salt that's weighed out to exactly its solubility is settled" {
+  table = """
+    components: M+3 A-2
+    complex: X+5 = 2 M+3 + A-2 + H+ | 5 5
+    solid: acid salt | 100 | M+3 + 2 A-2 + H+ | 14 15
+    solid: basic salt | 100 | 2 M+3 + A-2 + 4 OH- | 1 1
+    solid: salt | 100 | M+3 + A-2 + OH- | 6 5
+    """
+  expect solved_at_zero(table, "salt: 1 g").solid_amounts == [0.0, 0.0, 0.0]
 }
