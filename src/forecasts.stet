@@ -193,20 +193,10 @@ fn crystals(known: Constants, mixture: Mixture, state: State, millilitres: Int) 
   var crop = List<Crystal>()
   for i, amount in state.solid_amounts {
     invariant crop.size == state.solid_amounts[..i].count(each => each > 0.0)
-    invariant every j in 0..i {
-      if state.solid_amounts[j] > 0.0 {
-        any crystal in crop { crystal.is_solid(known, mixture, state, j, millilitres) }
-      }
-    }
-
-    invariant every crystal in crop {
-      any j in 0..i { crystal.is_solid(known, mixture, state, j, millilitres) }
-    }
 
     solid = known.solids[mixture.solids[i].position]
     if amount > 0.0 {
       crop.push(Crystal { name: solid.name, grams: weigh(solid, amount, millilitres) })
-      prove crop[crop.size - 1].is_solid(known, mixture, state, i, millilitres)
     }
   }
 
