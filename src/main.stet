@@ -94,6 +94,8 @@ fn run(options: Options) -> List<Verdict> {
 }
 
 fn print(text: Str) {
+  claim if succeeds { io.printed() == text }
+
   io.write_stdout(text) catch e {
     fail Failure { message: "the report is incomplete: {e.text()}" }
   }

@@ -56,13 +56,15 @@ pub fn Outlook.new(known: Constants, recipe: Recipe, expected: Span) -> Outlook 
         or not storage.is_clear(known, recipe, recipe.volume, span.high.units + 1))
   }
 
-  // It's the range around the room's temperature, or else the nearest one.
+  // It's the range around the room's temperature, or else the next above, or else the next below.
   spec room = known.nearest_covered(expected.high)
   claim if storage.is_clear(known, recipe, recipe.volume, room.units) {
     result.keeping is some(keeping) and keeping.span.low <= room <= keeping.span.high
   }
 
-  claim if result.keeping is some(keeping) { storage.is_nearest(known, recipe, keeping.span, room) }
+  claim if result.keeping is some(keeping) {
+    storage.is_first_choice(known, recipe, keeping.span, room)
+  }
 
   claim if result.keeping is none {
     every tenths in known.coldest().units..known.warmest().units + 1 {

@@ -15,7 +15,7 @@ test "the storage range is the one around the room, even if the night is in anot
   expect outlook.keeping?.just_below.temperature == 16.9
 }
 
-test "a room that's cloudy, or beyond the table, gets the nearest range" {
+test "a room that's cloudy, or beyond the table, gets the next range, and above if it can" {
   expect cloudy_between(1, 2.9).keeping?.span == Span { low: 0, high: 2.9 }
   expect cloudy_between(1, each(3, 16.9, 25)).keeping?.span == Span { low: 17, high: 20 }
   expect cloudy_between(-9, -5).keeping?.span == Span { low: 0, high: 2.9 }

@@ -13,6 +13,8 @@ pub data Span { low: Celsius, high: Celsius }
 pub fn is_clear(known: Constants, recipe: Recipe, millilitres: Int, tenths: Int) -> Bool {
   require millilitres > 0
 
+  // Every claim on a range or a dilution is in these terms, so this pins what they mean.
+  claim result == (Forecast(known, recipe, millilitres, Celsius.units(tenths)).verdict() == :clear)
   claim if result { known.coldest().units <= tenths <= known.warmest().units }
 
   Forecast(known, recipe, millilitres, Celsius.units(tenths)).verdict() == :clear
@@ -39,8 +41,8 @@ pub fn clear_span(known: Constants, recipe: Recipe, room: Celsius) -> Span? {
     result is some(span) and span.low <= room <= span.high
   }
 
-  // Otherwise it's the nearest range above, and only one below if there's none above.
-  claim if result is some(span) { is_nearest(known, recipe, span, room) }
+  // Otherwise it's the next range above, and only one below if there's none above.
+  claim if result is some(span) { is_first_choice(known, recipe, span, room) }
 
   claim if result is none {
     every tenths in known.coldest().units..known.warmest().units + 1 {
@@ -59,7 +61,7 @@ pub fn clear_span(known: Constants, recipe: Recipe, room: Celsius) -> Span? {
 }
 
 // Whether no other clear temperature would be chosen before this span's, starting from the room's.
-pub spec fn is_nearest(known: Constants, recipe: Recipe, span: Span, room: Celsius) -> Bool {
+pub spec fn is_first_choice(known: Constants, recipe: Recipe, span: Span, room: Celsius) -> Bool {
   (every tenths in room.units..span.low.units {
     not is_clear(known, recipe, recipe.volume, tenths)
   })
