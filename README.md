@@ -75,21 +75,39 @@ and any figures for it are labeled as a rough estimate.
   water with it, so it will weigh more than is reported.
 
 ## What's proved
-- A reaction is accepted exactly when its charges balance. Reading the charges from the text, and
-  refusing the whole table, are only tested.
-- No crystal has a negative weight. Printing the weights is only tested.
-- A solution that's colder, warmer or more concentrated than the table, or over its ionic strength,
-  is uncertain and never clear. Any other that's solved gets a definite verdict, which is "clear"
-  just when no crystals are listed. Working out the concentration and the strength is only tested.
-- The verdict is "clear" at every tenth of a degree in the storage range that's given, and the range
-  stops only at the table's end or at a temperature that isn't clear.
-- With the water that's advised, the verdict is "clear" at every tenth of a degree from the cold
-  night up to the room. That it's the least such water, to within 1% of the volume, is only tested.
+- **Charges.** A reaction is accepted exactly when its charges balance, each charge is the one that
+  its name ends with, and one unbalanced line refuses the whole table. Splitting a file into lines,
+  fields and terms, and reading the terms' counts, are only tested.
+- **Crystals.** None has a negative weight. Those that are listed are exactly the solids in the solved
+  mixture, however little there is of one, weighed for the whole bottle. A bottle with any is never
+  clear. The mixture has every solid and species in the table that the recipe has the parts for.
+- **The table's range.** A solution that's colder, warmer or more concentrated than the table, or over
+  its ionic strength, is uncertain and never clear. Any other that's solved gets a definite verdict.
+  Working out the concentration and the strength is only tested.
+- **The storage range.** The verdict is "clear" at every tenth of a degree in it, and it stops only at
+  the table's end or at a temperature that isn't clear. It's the range around the room's temperature
+  (or the nearest that the table covers), or else the next above, or else the next below. It's only
+  missing if no temperature in the table is clear.
+- **The water.** With the water that's advised, the verdict is "clear" at every tenth of a degree from
+  the cold night up to the room, and it's "none needed" just when that's so already. For any smaller
+  volume, one within 1% below it isn't clear throughout. If no water is advised, that goes for all
+  volumes below 1,000 times the recipe's.
+- **The report.** Unless the run fails, every recipe that's read is reported, for the `--cold` and
+  `--room` that were given. The report has that night's verdict, a line for each crystal, that storage
+  range and that water. The range's top is only left out if it's the table's. The exit code is only 0
+  if every recipe is clear from the night up to the room.
 
-**Checked on every call:** each solved mixture conserves its components, has no net charge, and has
-just the solids that saturate it, to one part in 10⁸. One that fails is reported as uncertain.
+These are about runs that don't crash, and say nothing of the temperatures between two tenths.
 
-**Only tested:** that the solver finds an answer, and that it's the right one for the table. The tests
-use cases worked out separately, random tables of competing salts, and random recipes that are checked
-against the example table's reactions as they're written. The report's words and the exit codes are
-only tested too.
+**Checked on every call:** each solved mixture conserves its components, has no net charge, has the
+ionic strength that it was solved at, and has just the solids that saturate it, to one part in 10⁸.
+One that fails is reported as uncertain. It's proved that no forecast skips this check, and that the
+check holds each solid to that limit. Its other parts are only tested.
+
+**Only tested:** that the solver finds an answer, and that it's the right one for the table. That
+includes turning reactions into formulas, interpolating the constants, the activity model, and adding
+up a recipe's weights. The tests use cases worked out separately, random tables of competing salts,
+and random recipes that are checked against two tables' reactions as they're written, from -30 to
+100 °C. The default room temperature, the rounding of figures, the report's other words, `--details`
+and the other exit codes are only tested too. For one uncharged solid, the report and the exit code
+are compared with a separate, plain model.
