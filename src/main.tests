@@ -1,5 +1,4 @@
 // These tests run the real main on a simulated machine.
-import arrays
 import random
 import server/scenarios { CommandResult, run_command, start_command, write_file }
 import ./model { Bottle, degrees }
@@ -220,7 +219,8 @@ test "the report matches that model for any bottle" (seed: u64) with scenarios {
   var rng = random.new(seed)
   millilitres = rng.between(1, 9) * 10.pow(rng.below(4))
   grams = F64(rng.between(0, millilitres * 12 / 10.pow(rng.between(1, 3)))) + 0.0625
-  pks = arrays.map([0, 1, 2], _ => F64(rng.between(-4, 10)) / 4.0 + 0.015625)
+  var pks = [0.0; 3]
+  for edit pk in pks { pk = F64(rng.between(-4, 10)) / 4.0 + 0.015625 }
   cold = rng.between(-10, 205)
   room = rng.between(cold, 210)
   with_tool(() => expect_model(Bottle { pks, grams, millilitres }, cold, room))
