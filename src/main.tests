@@ -245,6 +245,15 @@ test "the exit code is 0 only if every recipe is clear" with scenarios {
   })
 }
 
+// Word processors end a line with U+2028, and old Macs with CR alone.
+test "a comment doesn't hide the ingredient on the next line" with scenarios {
+  ending = each("\u{2028}", "\r")
+  with_tool(() => {
+    write_file("pasted", "recipe: Brine\nwater to make: 1 L\n# The salt{ending}sylvite: 50 g\n")
+    expect run_command("table pasted") == run_command("table brine")
+  })
+}
+
 fn refused(message: Str) -> CommandResult {
   CommandResult { exit_code: 2, stderr: "darkroom: {message}\n" }
 }
