@@ -10,7 +10,7 @@ pub fn Entry.mistake(self, take message: Text) -> Mistake { Mistake { line: @lin
 
 pub fn parse(text: Str) -> List<Entry> {
   var entries = List<Entry>()
-  for index, whole_line in text.lines() {
+  for index, whole_line in lines_of(text) {
     line = index + 1
     content = without_comment(whole_line)
     if content.is_blank() { continue }
@@ -20,6 +20,15 @@ pub fn parse(text: Str) -> List<Entry> {
   }
 
   entries
+}
+
+// A comment has to stop wherever an editor would end its line, or it would hide the next one.
+fn lines_of(text: Str) -> List<Str> {
+  text.lines().flat_map(line => unicode.split_where(line, is_line_break))
+}
+
+fn is_line_break(c: Char) -> Bool {
+  c is '\r' | '\u{b}' | '\u{c}' | '\u{85}' | '\u{2028}' | '\u{2029}'
 }
 
 // Within a line, a comment's # has a space after it, so that a name like "Formula #130" stays
