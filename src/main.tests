@@ -266,6 +266,16 @@ test "an unbalanced reaction is refused, even if no recipe uses it" with scenari
   })
 }
 
+test "a chemical whose name a recipe would take for a comment is refused" with scenarios {
+  with_tool(() => {
+    write_file("bad", samples.table_text.replace("sylvite", "#1 salt"))
+    write_file("salty", "recipe: Brine\n#1 salt: 50 g\nwater to make: 1 L\n")
+    result = run_command("bad salty")
+    expect result is CommandResult { exit_code: 2, stdout: "", .. }
+    expect result.stderr.starts_with("darkroom: bad:18: ")
+  })
+}
+
 test "a bad file or option stops the run before anything is printed" with scenarios {
   with_tool(() => {
     write_file("empty", "")
