@@ -1,3 +1,4 @@
+import ./constants_file
 import ./samples
 
 test "a file holds several recipes, and each adds up its components" {
@@ -90,4 +91,26 @@ test "all that's weighed out counts toward the concentration" (
   }
 
   expect recipe.concentration(volume).is_near(totals[1..].sum(), 1e-12 * all)
+}
+
+// All that means something in either file, and some that doesn't.
+const name_parts: List<Str> = [
+  "",
+  "salt",
+  "1",
+  " ",
+  "\u{a0}",
+  "#",
+  ":",
+  "|",
+  "Recipe",
+  "water to make",
+]
+
+test "any name that a table accepts is weighed out when a recipe uses it" {
+  name = "{each(name_parts)}{each(name_parts)}{each(name_parts)}"
+  line = each("chemical: {name} | 100 | S", "solid: {name} | 100 | S | 0 0 0")
+  known = constants_file.parse("{samples.sugar_text("0 0 0")}\n{line}") catch _ { return }
+  expect parse("recipe: Any\nwater to make: 1 L\n{name.trim()}: 100 g", known)
+    == [Recipe { name: "Any", volume: 1000, moles: [0.0, 1.0] }]
 }
