@@ -40,5 +40,7 @@
   but H+. Charges go up to 9, counts to 99, and pK values to ±200.
 - Ingredients' names ignore capitals and spacing, and one that's listed twice is added up. Species'
   names are exact. A volume is a whole number of mL, up to a million litres.
+- A line that begins with `#` is a comment, even with no space after it. So a table's solid or chemical
+  can't have a name that begins with one. Nor can it hold a colon, or be "recipe" or "water to make".
 - A line ends at any of Unicode's line breaks, such as a CR alone or a word processor's U+2028.
 - The first mistake in any file stops the run before anything is printed.

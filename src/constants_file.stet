@@ -5,6 +5,7 @@ import ./constants {
 }
 import ./entries { Entry, Mistake }
 import ./reactions { Reaction, Term }
+import ./recipes
 
 // Water is the solvent. It may stand in any reaction, and its activity is taken as 1.
 const water = "H2O"
@@ -183,8 +184,9 @@ fn read_substance(
   take pks: List<F64>,
 ) -> Substance {
   entries.check_name(entry, name)
-  if name.has(':') {
-    fail entry.mistake("a name can't hold a colon, since a recipe couldn't use it")
+  if not recipes.can_be_ingredient(name) {
+    rule = `a name can't hold a colon, begin with #, or be "recipe" or "water to make"`
+    fail entry.mistake("{rule}, since a recipe couldn't use it")
   }
 
   if known.substance(name) is not none { fail entry.mistake("\"{name}\" is listed twice") }

@@ -46,6 +46,12 @@ pub fn parse(text: Str, known: Constants) -> List<Recipe> {
   recipes
 }
 
+// Whether a line that begins with this name is read as an ingredient.
+pub fn can_be_ingredient(name: Str) -> Bool {
+  key = entries.key_of(name)
+  not (key.has(':') or key.starts_with("#") or key is "recipe" | "water to make")
+}
+
 fn read_recipe(title: Entry, lines: [Entry], known: Constants) -> Recipe {
   if title.key != "recipe" {
     fail title.mistake("a recipe has to begin with \"recipe: NAME\"")
