@@ -254,6 +254,19 @@ test "a comment doesn't hide the ingredient on the next line" with scenarios {
   })
 }
 
+test "files that are pasted with no-break spaces give the same report" with scenarios {
+  recipe = " \n #Fizzy\nrecipe: Fizz\n baking soda: 50 g \nwater to make: 1 L\n"
+  space = each("\u{a0}", "\u{202f}")
+  with_tool(() => {
+    write_file("typed", recipe)
+    write_file("pasted", recipe.replace(" ", space))
+    write_file("pasted_table", samples.table_text.replace(" ", space))
+    typed = run_command("table typed")
+    expect typed.exit_code == 1
+    expect run_command(each("table pasted", "pasted_table typed")) == typed
+  })
+}
+
 fn refused(message: Str) -> CommandResult {
   CommandResult { exit_code: 2, stderr: "darkroom: {message}\n" }
 }
