@@ -43,4 +43,5 @@
 - A line that begins with `#` is a comment, even with no space after it. So a table's solid or chemical
   can't have a name that begins with one. Nor can it hold a colon, or be "recipe" or "water to make".
 - A line ends at any of Unicode's line breaks, such as a CR alone or a word processor's U+2028.
+  A no-break space, or any other of Unicode's, is read as a plain one.
 - The first mistake in any file stops the run before anything is printed.

@@ -12,7 +12,8 @@ pub fn parse(text: Str) -> List<Entry> {
   var entries = List<Entry>()
   for index, whole_line in lines_of(text) {
     line = index + 1
-    content = without_comment(whole_line)
+    spaced = with_ascii_spaces(whole_line)
+    content = without_comment(spaced)
     if content.is_blank() { continue }
     (key, some(value)) = content.cut(':')
       else fail Mistake { line, message: "expected a name, a colon and a value" }
@@ -29,6 +30,11 @@ fn lines_of(text: Str) -> List<Str> {
 
 fn is_line_break(c: Char) -> Bool {
   c is '\r' | '\u{b}' | '\u{c}' | '\u{85}' | '\u{2028}' | '\u{2029}'
+}
+
+// Pasted text often has no-break spaces, which `words` and `trim` don't know.
+fn with_ascii_spaces(line: Str) -> Text {
+  unicode.split_where(line, c => c.is_space() and c != '\t').join(" ")
 }
 
 // Within a line, a comment's # has a space after it, so that a name like "Formula #130" stays
