@@ -71,3 +71,18 @@ test "a small bottle's water is found to the mL" {
   vial = Recipe { ..samples.recipe(known, "sylvite: 0.5 g"), volume: each(1, 2, 15, 16) }
   expect water_needed(known, vial, Span { low: 0, high: 20 }) == 16 - vial.volume
 }
+
+type Pk = Int where -1 <= it <= 4
+
+// The water for a litre that's kept from 0 to 40 °C.
+fn water_found_quickly(pks: [Pk; 3], grams: u8) -> Int? {
+  // That's two tries for each of the 401 temperatures, and one for each of some 700 volumes.
+  tested claim is_clear.calls.size <= 1550
+
+  water_for(with_sylvite("{pks[0]} {pks[1]} {pks[2]}"), "sylvite: {grams} g", 0, 40)
+}
+
+// A litre holds 10 g at 40 °C.
+test "the search for water is quick for a salt that comes out in the warm" {
+  expect water_found_quickly([0, 1, 2], 160) is some(water) and 15_000 <= water <= 15_160
+}
