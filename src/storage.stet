@@ -143,7 +143,8 @@ pub fn water_needed(known: Constants, recipe: Recipe, span: Span) -> Int? {
     is_nearly_ruled_out(known, recipe, volume, span)
   }
 
-  // The temperature that spoiled one volume usually spoils the next, so it's tried first.
+  // The temperature that spoiled one volume usually spoils the next, so it's tried first. Those
+  // below it were clear with less water, so they're tried last.
   var millilitres: Int = recipe.volume, suspect = span.low
   while millilitres <= max_dilution * recipe.volume {
     invariant span.low <= suspect <= span.high
@@ -153,10 +154,9 @@ pub fn water_needed(known: Constants, recipe: Recipe, span: Span) -> Int? {
       is_nearly_ruled_out(known, recipe, volume, span)
     }
 
-    if is_clear(known, recipe, millilitres, suspect.units) {
-      suspect =
-        first_trouble(known, recipe, millilitres, span) else return millilitres - recipe.volume
-    }
+    suspect = first_trouble(known, recipe, millilitres, Span { ..span, low: suspect })
+      else first_trouble(known, recipe, millilitres, Span { ..span, high: suspect })
+      else return millilitres - recipe.volume
 
     prove not stays_clear(known, recipe, millilitres, span)
     millilitres += max(millilitres / 100, 1)
