@@ -114,6 +114,9 @@ fn main() -> u8 {
     every report.recipe_text(_, _, outlook, _) returned _ { outlook.verdict() == :clear }
   }
 
+  // Once its options are read, it doesn't exit with 0 unless the whole report was printed.
+  claim after cli.read<Options>(_) returned _ { result != 0 or run returned _ }
+
   options = cli.read<Options>("darkroom") catch e { return cli.report(e) }
   verdicts = run(options) catch failure {
     return io.report(2, "darkroom: {system.unquoted_line(failure.message)}")
