@@ -7,6 +7,22 @@
 - **Which temperature is "the lowest clear" one, if a salt also comes out in the warm?** Here it's
   the bottom of the unbroken clear range around room temperature, since a bottle has to cool through
   every temperature on its way down.
+- **Should a table that stops short of 20 °C make every recipe uncertain?** Here, without `--room`, a
+  table for 0 to 10 °C is checked up to 10 °C, and the run can exit with 0. Nothing warns that a real
+  room is beyond the table. With `--room 20`, the same run exits with 3.
+- **Which exit code is right for a night that's colder than the table, if there are crystals within
+  it?** Here it's 3, for uncertain. With the example table, 150 g/L of sodium carbonate exits with 3
+  at `--cold -2`, though it has crystals from 0 to 13.5 °C. It could be 1.
+- **Should names like `Mg2+` and `SO42-` be refused?** Here they have one charge each, since they look
+  just like `NH4+` and `HCO3-`. Most such tables fail to balance, but `Mg2+ + SO42-` doesn't. It gets a
+  quarter of its ionic strength, so it can be declared clear beyond the table's limit. Refusing it
+  would take a required form such as `NH4+1`, which today's tables don't use.
+- **Is a low weight for a hydrate good enough?** Here the liquid doesn't shrink as crystals form. For
+  150 g/L of sodium carbonate at 0 °C, the example gives 217 g, and allowing for the crystals' volume
+  would give about 250 g. Whether a bottle is clear isn't affected. It would take each solid's density.
+- **Should a bottle be "clear" if the table lacks a salt that it could form?** Here it is. There's a
+  note if one of its components is in no solid at all, but none if just one pair of ions is missing,
+  as potassium thiosulfate is from the example, while each has another salt.
 
 ## Rules that must always hold
 1. A reaction whose charges don't balance is refused.

@@ -22,12 +22,13 @@ own before you rely on an answer.
 | Option | |
 |-|-|
 | `-c`, `--cold DEGREES` | The coldest that the room gets, in °C to one decimal. The default is 5. |
-| `-r`, `--room DEGREES` | Its usual temperature. The default is 20. |
+| `-r`, `--room DEGREES` | Its usual temperature. The default is 20, or the nearest that the table covers, and no colder than `--cold`. |
 | `--details` | Also lists the dissolved species, and how near each salt is to coming out. |
 
 It exits with 0 if every recipe is clear from the room's temperature down to the cold one, with 1 if
-any has crystals, and otherwise with 3 if any is uncertain. It exits with 2 if a file or an option is
-refused, or the report can't be printed.
+any has crystals, and otherwise with 3 if any is uncertain. A recipe is judged at the coldest of those
+temperatures where it isn't clear, so **a 3 doesn't rule out crystals**. It exits with 2 if a file or
+an option is refused, or the report can't be printed.
 
 ## Recipes
 You can name several files, and each can hold several recipes. Ingredients are the table's chemicals
@@ -62,22 +63,25 @@ file, `# ` begins a comment.
 | `solid` | A salt that may crystallize: its name, g/mol, what it dissolves into, and its pKsp values. |
 | `chemical` | Something that's only weighed out: its name, g/mol, and what it dissolves into. |
 
-A charge's size follows its sign, as in `Ca+2` and `SO3-2`, and the `+` between terms has spaces
-around it. pK is -log₁₀ K for the reaction as it's written, in mol/L. Between two temperatures it's
-taken as linear in 1/T. Beyond the table's temperatures or either limit, a solution is *uncertain*,
-and any figures for it are labeled as a rough estimate.
+A charge's size follows its sign, as in `Ca+2` and `SO3-2`. **Don't write `Ca2+`,** which is read as a
+single charge, like `NH4+`. The `+` between terms has spaces around it.
+
+pK is -log₁₀ K for the reaction as it's written, in mol/L. Between two temperatures it's taken as
+linear in 1/T. Beyond the table's temperatures or either limit, a solution is *uncertain*, and any
+figures for it are labeled as a rough estimate.
 
 ## What it leaves out
 - "Clear" means that none of the table's solids forms. It knows no other salts, and no ice.
 - The answers are for equilibrium in a closed bottle, and have no safety margin. A real one may stay
   supersaturated for a while, or oxidize.
+- The water that's advised is only checked at that volume. More can break up a complex or shift the
+  pH, and bring a solid out.
 - The liquid's volume is taken as fixed, and water's activity as 1. A heavy crop of a hydrate takes
   water with it, so it will weigh more than is reported.
 
 ## What's proved
 - **Charges.** A reaction is accepted exactly when its charges balance, each charge is the one that
-  its name ends with, and one unbalanced line refuses the whole table. Splitting a file into lines,
-  fields and terms, and reading the terms' counts, are only tested.
+  its name ends with, and one unbalanced line refuses the whole table.
 - **Crystals.** None has a negative weight. Those that are listed are exactly the solids in the solved
   mixture, however little there is of one, weighed for the whole bottle. A bottle with any is never
   clear. The mixture has every solid and species in the table that the recipe has the parts for.
@@ -89,15 +93,18 @@ and any figures for it are labeled as a rough estimate.
   (or the nearest that the table covers), or else the next above, or else the next below. It's only
   missing if no temperature in the table is clear.
 - **The water.** With the water that's advised, the verdict is "clear" at every tenth of a degree from
-  the cold night up to the room, and it's "none needed" just when that's so already. For any smaller
-  volume, one within 1% below it isn't clear throughout. If no water is advised, that goes for all
-  volumes below 1,000 times the recipe's.
+  the cold night up to the room, and it's "none needed" just when that's so already. It's the
+  least that would do, to within 1% of the final volume, and is only missing if nothing up to 1,000
+  times the volume would do. But a band of clear volumes that's narrower than 1% can be passed over.
 - **The report.** Unless the run fails, every recipe that's read is reported, for the `--cold` and
   `--room` that were given. The report has that night's verdict, a line for each crystal, that storage
-  range and that water. The range's top is only left out if it's the table's. The exit code is only 0
-  if every recipe is clear from the night up to the room.
+  range and that water. The range's top is only left out if it's the table's. Apart from `--help`, the
+  exit code is only 0 if the whole report was printed, and every recipe is clear from the night up to
+  the room.
 
-These are about runs that don't crash, and say nothing of the temperatures between two tenths.
+These are about runs that don't crash, and say nothing of the temperatures between two tenths. They
+take the files as they were read. Splitting them into lines, fields and terms, reading their numbers,
+and missing no ingredient or acid on the way, are only tested.
 
 **Checked on every call:** each solved mixture conserves its components, has no net charge, has the
 ionic strength that it was solved at, and has just the solids that saturate it, to one part in 10⁸.
@@ -107,7 +114,7 @@ check holds each solid to that limit. Its other parts are only tested.
 **Only tested:** that the solver finds an answer, and that it's the right one for the table. That
 includes turning reactions into formulas, interpolating the constants, the activity model, and adding
 up a recipe's weights. The tests use cases worked out separately, random tables of competing salts,
-and random recipes that are checked against two tables' reactions as they're written, from -30 to
-100 °C. The default room temperature, the rounding of figures, the report's other words, `--details`
-and the other exit codes are only tested too. For one uncharged solid, the report and the exit code
-are compared with a separate, plain model.
+and random recipes that are checked against two tables' reactions as they're written, from -30 to 100
+°C. The default room temperature, the rounding of figures, the report's other words, `--details`, the
+other exit codes and the speed of the search for water are only tested too. For one uncharged solid,
+the report and the exit code are compared with a separate, plain model.

@@ -16,7 +16,7 @@ data Options {
   constants: cli.File,  // the table of acid and solubility constants
   recipes: Files,       // files with one or more recipes each
   cold: Celsius = 5,    // the coldest that the room gets, in °C
-  room: Celsius?,       // its usual temperature, in °C (20.0 by default)
+  room: Celsius?,       // its usual temperature, in °C (20.0 by default, if the table covers it)
   details: Bool,        // also list the dissolved ions, and how near each salt is to coming out
 } where (room else cold) >= cold, "--room is below --cold"
 
