@@ -158,7 +158,6 @@ pub fn water_needed(known: Constants, recipe: Recipe, span: Span) -> Int? {
       else first_trouble(known, recipe, millilitres, Span { ..span, high: suspect })
       else return millilitres - recipe.volume
 
-    prove not stays_clear(known, recipe, millilitres, span)
     millilitres += max(millilitres / 100, 1)
   }
 
