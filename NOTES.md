@@ -1,12 +1,6 @@
 # Notes
 
 ## Open questions
-- **What is a table's concentration range?** The spec doesn't say how it's measured. Here a table
-  gives two upper limits: on all that the recipe puts in a litre, and on the ionic strength of the
-  liquid. Passing either makes a solution uncertain. There's no lower limit.
-- **Which temperature is "the lowest clear" one, if a salt also comes out in the warm?** Here it's
-  the bottom of the unbroken clear range around room temperature, since a bottle has to cool through
-  every temperature on its way down.
 - **Should a table that stops short of 20 °C make every recipe uncertain?** Here, without `--room`, a
   table for 0 to 10 °C is checked up to 10 °C, and the run can exit with 0. Nothing warns that a real
   room is beyond the table. With `--room 20`, the same run exits with 3.
@@ -17,12 +11,6 @@
   just like `NH4+` and `HCO3-`. Most such tables fail to balance, but `Mg2+ + SO42-` doesn't. It gets a
   quarter of its ionic strength, so it can be declared clear beyond the table's limit. Refusing it
   would take a required form such as `NH4+1`, which today's tables don't use.
-- **Is a low weight for a hydrate good enough?** Here the liquid doesn't shrink as crystals form. For
-  150 g/L of sodium carbonate at 0 °C, the example gives 217 g, and allowing for the crystals' volume
-  would give about 250 g. Whether a bottle is clear isn't affected. It would take each solid's density.
-- **Should a bottle be "clear" if the table lacks a salt that it could form?** Here it is. There's a
-  note if one of its components is in no solid at all, but none if just one pair of ions is missing,
-  as potassium thiosulfate is from the example, while each has another salt.
 
 ## Rules that must always hold
 1. A reaction whose charges don't balance is refused.
@@ -36,10 +24,13 @@
    cold night.
 
 ## Other rules
+- A table's concentration range is its two upper limits. There's no lower limit.
 - The concentration limit applies to the recipe as it's mixed, even if most of it then crystallizes.
   The ionic strength limit applies to the liquid that's left.
 - Constants are never extrapolated. Beyond the table's temperatures, the estimate is for the nearest
   one that it covers, and no dilution is advised.
+- The lowest clear temperature is the bottom of the unbroken clear range around the room's, since a
+  bottle has to cool through every temperature on its way down.
 - If a bottle isn't clear at room temperature, its storage range is the next clear one above, or
   failing that, below. If that range ends before the table does, the report gives its top too.
 - A bottle that's clear at night but not at some temperature up to the room's also gets a forecast for

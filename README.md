@@ -71,13 +71,16 @@ linear in 1/T. Beyond the table's temperatures or either limit, a solution is *u
 figures for it are labeled as a rough estimate.
 
 ## What it leaves out
-- "Clear" means that none of the table's solids forms. It knows no other salts, and no ice.
+- "Clear" means that none of the table's solids forms. It knows no other salts, and no ice. There's a
+  note if a component is in no solid at all, but none if just one pair of ions is missing while each
+  has another salt, as potassium thiosulfate is from the example.
 - The answers are for equilibrium in a closed bottle, and have no safety margin. A real one may stay
   supersaturated for a while, or oxidize.
 - The water that's advised is only checked at that volume. More can break up a complex or shift the
   pH, and bring a solid out.
 - The liquid's volume is taken as fixed, and water's activity as 1. A heavy crop of a hydrate takes
-  water with it, so it will weigh more than is reported.
+  water with it, so it will weigh more than is reported: about 250 g where the example gives 217 g, for
+  150 g/L of sodium carbonate at 0 °C.
 
 ## What's proved
 - **Charges.** A reaction is accepted exactly when its charges balance, each charge is the one that
