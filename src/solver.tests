@@ -150,13 +150,13 @@ fn random_table(edit rng: random.Rng) -> Text {
     max concentration: 10
     max ionic strength: 10
     activity: {if rng.chance(0.5) { "ideal" } else { "debye-huckel" }}
-    components: M1+ M2+2 M3+3 A1- A2-2 A3-3
+    components: [M1]+ [M2]+2 [M3]+3 [A1]- [A2]-2 [A3]-3
     acid: H2O = H+ + OH- | 15 13.5
     """
   for number in 0..rng.below(12) {
     (ions, charge) = random_ions(edit rng)
     partner = if rng.chance(0.5) { ("H+", charge + 1) } else { ("OH-", charge - 1) }
-    name = "X{number}{charge_text(partner.1)}"
+    name = "[X{number}]{charge_text(partner.1)}"
     text += "\ncomplex: {name} = {ions} + {partner.0} | {random_pks(edit rng)}"
   }
 
@@ -172,7 +172,7 @@ fn random_table(edit rng: random.Rng) -> Text {
 fn random_ions(edit rng: random.Rng) -> (Text, Int) {
   (metal, metals) = (rng.between(1, 3), rng.between(1, 2))
   (anion, anions) = (rng.between(1, 3), rng.between(1, 2))
-  ions = "{metals} M{metal}{charge_text(metal)} + {anions} A{anion}{charge_text(-anion)}"
+  ions = "{metals} [M{metal}]{charge_text(metal)} + {anions} [A{anion}]{charge_text(-anion)}"
   (ions, metals * metal - anions * anion)
 }
 

@@ -7,14 +7,14 @@ awk 'BEGIN {
   print "temperatures: 0 25 50\nmax concentration: 10\nmax ionic strength: 8"
   print "activity: debye-huckel\nacid: H2O = H+ + OH- | 14.9 13.3 12.3"
   printf "components:"
-  for (i = 0; i < 15; i++) printf " M%d+ A%d-2", i, i
+  for (i = 0; i < 15; i++) printf " [M%d]+ A%d-2", i, i
   print ""
   for (i = 0; i < 15; i++) {
-    printf "acid: HA%d- = H+ + A%d-2 | %d %d %d\n", i, i, i % 11, i % 11, i % 11
+    printf "acid: [HA%d]- = H+ + A%d-2 | %d %d %d\n", i, i, i % 11, i % 11, i % 11
     for (j = 0; j < 15; j++) {
       pk = (i * 7 + j * 13) % 31 / 10
-      printf "complex: M%dA%d- = M%d+ + A%d-2 | %g %g %g\n", i, j, i, j, pk / 2, pk / 3, pk / 4
-      printf "solid: salt %d %d | 100 | 2 M%d+ + A%d-2 | %g %g %g\n", i, j, i, j, pk + 5, pk + 3, pk
+      printf "complex: [M%dA%d]- = [M%d]+ + A%d-2 | %g %g %g\n", i, j, i, j, pk / 2, pk / 3, pk / 4
+      printf "solid: salt %d %d | 100 | 2 [M%d]+ + A%d-2 | %g %g %g\n", i, j, i, j, pk + 5, pk + 3, pk
     }
   }
 }' > table
