@@ -279,6 +279,63 @@ test "an unbalanced reaction is refused, even if no recipe uses it" with scenari
   })
 }
 
+// A table for 0 to 30 °C, whose components are on line 5.
+fn table_with(components: Str, lines: Str) -> Text {
+  """
+    temperatures: 0 30
+    max concentration: 10
+    max ionic strength: 3
+    activity: ideal
+    components: {components}
+    acid: H2O = H+ + OH- | 14.94 13.83
+    {lines}
+    """
+}
+
+test "a charge that's written as in a textbook is refused" with scenarios {
+  (name, ions, solid, grams) = each(
+    ("Mg2+", "Mg2+ SO42-", "246.47 | Mg2+ + SO42- + 7 H2O | -0.5 -0.9", 300),
+    ("SO42-", "Na+ SO42-", "142.04 | Na+ + SO42- | 0.5 -0.9", 50),
+    ("[Fe(CN)6]3-", "K+ [Fe(CN)6]3-", "329.24 | K+ + [Fe(CN)6]3- | -0.5 -0.9", 100),
+  )
+  advice = "write a larger charge after its sign, as in Mg+2 or SO4-2, "
+    + "or mark a true single one with square brackets, as in [I3]-"
+  with_tool(() => {
+    write_file("bad", table_with(ions, "solid: salt | {solid}"))
+    write_file("bath", "recipe: Bath\nsalt: {grams} g\nwater to make: 1 L\n")
+    expect run_command("bad bath")
+      == refused("bad:5: the charge of \"{name}\" is unclear: {advice}")
+  })
+}
+
+test "a true single charge can follow a digit" with scenarios {
+  salts = """
+    solid: potassium nitrate | 101.10 | K+ + NO3- | -0.2 -1.1
+    solid: ammonium triiodide | 398.75 | NH4+ + [I3]- | -0.5 -0.9
+    chemical: ammonium nitrate | 80.04 | NH4+ + NO3-
+    chemical: potassium triiodide | 419.81 | K+ + [I3]-
+    """
+  recipe = """
+    recipe: Single charges
+    ammonium nitrate: 20 g
+    potassium triiodide: 10 g
+    water to make: 1 L
+    """
+  stdout = """
+    Single charges (1000 mL)
+      At 5.0 °C: clear
+        pH 7.37, ionic strength 0.27 mol/L
+      Lowest clear storage temperature: 0.0 °C (the table can't vouch for lower)
+      Dilution for 5.0 to 20.0 °C: none needed
+
+    """
+  with_tool(() => {
+    write_file("table", table_with("NH4+ NO3- K+ [I3]-", salts))
+    write_file("bath", recipe)
+    expect run_command("table bath") == CommandResult { exit_code: 0, stdout }
+  })
+}
+
 test "a chemical whose name a recipe would take for a comment is refused" with scenarios {
   with_tool(() => {
     write_file("bad", samples.table_text.replace("sylvite", "#1 salt"))
