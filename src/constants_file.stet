@@ -30,6 +30,11 @@ pub fn parse(text: Str) -> Constants {
     every entry in entries.parse(text) { is_balanced(entry) }
   }
 
+  // None of its species has a name whose charge could have been misread.
+  claim if succeeds {
+    every species in result.species { not reactions.has_textbook_charge(species.name) }
+  }
+
   // No solid is passed over, which could make a cloudy bottle seem clear.
   claim if succeeds {
     result.solids.size == entries.parse(text).count(entry => entry.key == "solid")

@@ -50,6 +50,19 @@ test "every kind of line is refused if its charges don't balance" {
     == "7: the charges don't balance: 0 on the left and -1 on the right"
 }
 
+// Each line would balance if the name had one charge.
+test "a textbook charge is refused by name, wherever it stands" {
+  name = each("SO42-", "S2O32-", "[Fe(CN)6]3-", "S2-", "I3-", "Se2-")
+  (line, text) = each(
+    (4, settings.replace("CO3-2", "CO3-2 {name}")),
+    (7, "{settings}\nacid: {name} = H+ + CO3-2 | 1 1 1"),
+    (7, "{settings}\ncomplex: Na+ + CO3-2 = {name} | 1 1 1"),
+    (7, "{settings}\nsolid: salt | 100 | 2 Na+ + 2 {name} | 1 1 1"),
+    (7, "{settings}\nchemical: salt | 100 | {name} + Na+"),
+  )
+  expect refusal(text).starts_with("{line}: the charge of \"{name}\" is unclear")
+}
+
 test "a bad line is refused with its number and the reason" {
   (line, reason) = each(
     ("salt: x", "no \"salt\" lines"),

@@ -85,11 +85,24 @@ spec fn written_charge(name: [u8]) -> Int {
   }
 }
 
+// Whether the digit before a name's last sign may be the size of its charge, as in a textbook.
+pub fn has_textbook_charge(name: Str) -> Bool {
+  match name.bytes {
+    [.., '0'..='9' | ']', '0'..='9', '+' | '-'] => true   // SO42- or [Fe(CN)6]3-
+    ['A'..='Z', '0'..='9', '+' | '-'] => true             // S2-
+    ['A'..='Z', 'a'..='z', '0'..='9', '+' | '-'] => true  // Mg2+
+    else => false
+  }
+}
+
 // The size of a charge follows its sign, so NH4+ has one charge and Ca+2 has two.
 pub fn parse_species(word: Str) -> Term {
   claim if succeeds {
     result.name == word and result.charge == written_charge(word.bytes)
   }
+
+  // A name whose charge could be misread never becomes a term.
+  claim if has_textbook_charge(word) { fails }
 
   first = word.get(0) else fail Problem.not_a_species(word)
   if not name_start.has(first) { fail Problem.not_a_species(word) }

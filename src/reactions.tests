@@ -8,6 +8,9 @@ test charge_of {
   "SO3-2"    => -2
   "B(OH)3"   => 0
   "[AgBr2]-" => -1
+  "[I3]-"    => -1
+  "B(OH)4-"  => -1
+  "EDTA4-"   => -1
 }
 
 test "other ways to write a charge are refused, and not misread" {
@@ -49,5 +52,34 @@ test "a written reaction is accepted just when its charges balance" {
     expect parse(text) succeeds
   } else {
     expect parse(text) fails :unbalanced(_, _)
+  }
+}
+
+// The three forms in README.md, for what comes before a name's last sign.
+fn is_refused_stem(stem: Str) -> Bool {
+  before = stem[..(stem.bytes.find_last_where(c => not c.is_digit()) else -1) + 1]
+  digit_count = stem.size - before.size
+  is_symbol = 1 <= before.size <= 2
+    and before.bytes.all(c => c.is_letter())
+    and before == before[..1].upper_ascii() + before[1..].lower_ascii()
+  digit_count >= 2 or (digit_count == 1 and (is_symbol or before.ends_with("]")))
+}
+
+test "a short name is refused just if it's in a textbook's form, and any other keeps its charge" {
+  parts = ["", "A", "Z", "a", "z", "0", "9", "]", ")", "_"]
+  start = each("A", "Z", "z", "[", "(") + each(parts)
+  for middle in parts {
+    for more in parts {
+      for end in parts {
+        stem = start + middle + more + end
+        for (ending, charge) in [("", 0), ("+", 1), ("-", -1), ("+2", 2), ("-9", -9)] {
+          if charge.abs() == 1 and is_refused_stem(stem) {
+            expect parse_species(stem + ending) fails _
+          } else {
+            expect charge_of(stem + ending) == charge
+          }
+        }
+      }
+    }
   }
 }
