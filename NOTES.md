@@ -7,10 +7,6 @@
 - **Which exit code is right for a night that's colder than the table, if there are crystals within
   it?** Here it's 3, for uncertain. With the example table, 150 g/L of sodium carbonate exits with 3
   at `--cold -2`, though it has crystals from 0 to 13.5 °C. It could be 1.
-- **Should names like `Mg2+` and `SO42-` be refused?** Here they have one charge each, since they look
-  just like `NH4+` and `HCO3-`. Most such tables fail to balance, but `Mg2+ + SO42-` doesn't. It gets a
-  quarter of its ionic strength, so it can be declared clear beyond the table's limit. Refusing it
-  would take a required form such as `NH4+1`, which today's tables don't use.
 
 ## Rules that must always hold
 1. A reaction whose charges don't balance is refused.
@@ -22,6 +18,8 @@
 5. If I keep the bottle in the range of temperatures that I'm given, it stays clear.
 6. If I add the water that I'm told to, the bottle stays clear from room temperature down to the
    cold night.
+7. A table with a species' name in one of README.md's three textbook forms, such as `SO42-`,
+   `[Fe(CN)6]3-` or `Mg2+`, is never accepted.
 
 ## Other rules
 - A table's concentration range is its two upper limits. There's no lower limit.

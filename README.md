@@ -63,8 +63,16 @@ file, `# ` begins a comment.
 | `solid` | A salt that may crystallize: its name, g/mol, what it dissolves into, and its pKsp values. |
 | `chemical` | Something that's only weighed out: its name, g/mol, and what it dissolves into. |
 
-A charge's size follows its sign, as in `Ca+2` and `SO3-2`. **Don't write `Ca2+`,** which is read as a
-single charge, like `NH4+`. The `+` between terms has spaces around it.
+The `+` between terms has spaces around it. A charge's size follows its sign, as in `Mg+2` and `SO4-2`,
+and not as in a textbook. So a species' name is refused if it ends in a `+` or `-` that comes just after:
+- two or more digits, as in `SO42-` or `S2O32-`;
+- a digit that follows `]`, as in `[Fe(CN)6]3-`;
+- a digit with only one element's symbol before it (a capital and at most one small letter), as in
+  `Mg2+`, `S2-` or `I3-`.
+
+If it really has a single charge, put it in square brackets, as in `[I3]-`. Any other name that ends in
+a sign has one charge, like `NH4+`, `HCO3-` and `B(OH)4-`. No rule can tell every textbook name from
+those, so **`EDTA4-` still has one charge.** Write `EDTA-4`.
 
 pK is -log₁₀ K for the reaction as it's written, in mol/L. Between two temperatures it's taken as
 linear in 1/T. Beyond the table's temperatures or either limit, a solution is *uncertain*, and any
@@ -84,7 +92,9 @@ figures for it are labeled as a rough estimate.
 
 ## What's proved
 - **Charges.** A reaction is accepted exactly when its charges balance, each charge is the one that
-  its name ends with, and one unbalanced line refuses the whole table.
+  its name ends with, and one unbalanced line refuses the whole table. No species in an accepted
+  table has a name that's taken for a textbook's. That those are just the three forms above is only
+  tested.
 - **Crystals.** None has a negative weight. Those that are listed are exactly the solids in the solved
   mixture, however little there is of one, weighed for the whole bottle. A bottle with any is never
   clear. The mixture has every solid and species in the table that the recipe has the parts for.

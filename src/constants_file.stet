@@ -24,6 +24,10 @@ spec fn is_balanced(entry: Entry) -> Bool {
   }
 }
 
+spec fn has_plain_charges(species: [Species]) -> Bool {
+  every each in species { not reactions.has_textbook_charge(each.name) }
+}
+
 pub fn parse(text: Str) -> Constants {
   // One unbalanced reaction, on any kind of line, is enough to refuse the table.
   claim if succeeds {
@@ -31,9 +35,7 @@ pub fn parse(text: Str) -> Constants {
   }
 
   // None of its species has a name whose charge could have been misread.
-  claim if succeeds {
-    every species in result.species { not reactions.has_textbook_charge(species.name) }
-  }
+  claim if succeeds { has_plain_charges(result.species) }
 
   // No solid is passed over, which could make a cloudy bottle seem clear.
   claim if succeeds {
@@ -42,7 +44,11 @@ pub fn parse(text: Str) -> Constants {
 
   lines = entries.parse(text)
   var known = read_settings(lines)
-  for entry in lines {
+  for at, entry in lines {
+    invariant every earlier in lines[..at] { is_balanced(earlier) }
+    invariant has_plain_charges(known.species)
+    invariant known.solids.size == lines[..at].count(earlier => earlier.key == "solid")
+
     match entry.key {
       "temperatures" | "max concentration" | "max ionic strength" | "activity" | "components" => {}
       "acid" | "complex" => known.species.push(read_species(known, entry))
@@ -117,6 +123,8 @@ fn read_activity(entry: Entry) -> ActivityModel {
 }
 
 fn read_components(entry: Entry, temperature_count: Size) -> List<Species> {
+  claim if succeeds { has_plain_charges(result) }
+
   names = "H+ {entry.value}"
   words = names.words().list()
   var components = List<Species>()
@@ -138,6 +146,8 @@ fn fields_of(entry: Entry) -> List<Str> { entry.value.split('|').map(field => fi
 
 // Each such line brings in one species, on either side, and gives its formula from the others'.
 fn read_species(known: Constants, entry: Entry) -> Species {
+  claim if succeeds { not reactions.has_textbook_charge(result.name) }
+
   [equation, pk_text] = fields_of(entry) else fail entry.mistake("expected REACTION | pK values")
   reaction = reactions.parse(equation) catch problem { fail entry.mistake(problem.message()) }
   added = new_species(known, entry, reaction)

@@ -10,11 +10,19 @@ pub type Reaction { pub readonly left: List<Term>, pub readonly right: List<Term
   // No other module can build one, so an unbalanced reaction can't get any further than this.
   claim net_charge(@left) == net_charge(@right)
 
-pub type Problem = not_a_species(Text) | bad_term(Text) | no_equals | unbalanced(Int, Int)
+pub type Problem =
+  | not_a_species(Text)
+  | textbook_charge(Text)
+  | bad_term(Text)
+  | no_equals
+  | unbalanced(Int, Int)
 
 pub fn Problem.message(self) -> Text {
   match self {
     :not_a_species(word) => "\"{word}\" isn't a species: write one like Na+, SO3-2 or B(OH)3"
+    :textbook_charge(word) => "the charge of \"{word}\" is unclear: "
+      + "write a larger charge after its sign, as in Mg+2 or SO4-2, "
+      + "or mark a true single one with square brackets, as in [I3]-"
     :bad_term(term) => "\"{term}\" isn't a species with an optional count from 1 to 99, as in 2 Na+"
     :no_equals => "a reaction needs one = between its two sides"
     :unbalanced(left, right) =>
@@ -55,6 +63,10 @@ pub fn parse_products(text: Str) -> Reaction {
 
 // Only a plus that stands alone separates two terms, since one that ends a word is a charge.
 fn parse_side(text: Str) -> List<Term> {
+  claim if succeeds {
+    every term in result { not has_textbook_charge(term.name) }
+  }
+
   var terms = List<Term>()
   for words in text.words().list().split_where(word => word == "+") {
     terms.push(parse_term(words))
@@ -104,6 +116,7 @@ pub fn parse_species(word: Str) -> Term {
   // A name whose charge could be misread never becomes a term.
   claim if has_textbook_charge(word) { fails }
 
+  if has_textbook_charge(word) { fail Problem.textbook_charge(word) }
   first = word.get(0) else fail Problem.not_a_species(word)
   if not name_start.has(first) { fail Problem.not_a_species(word) }
   end = word.bytes.skip(0, name_rest)
