@@ -89,6 +89,126 @@ test "a bottle that's clear at night isn't passed if it has crystals on the way 
   })
 }
 
+test "a night that's colder than the table doesn't hide the crystals within it" with scenarios {
+  table = """
+    temperatures: 0 10 20 30
+    max concentration: 10
+    max ionic strength: 8
+    activity: debye-huckel
+    components: Na+ CO3-2
+    acid: H2O = H+ + OH- | 14.94 14.53 14.17 13.83
+    acid: HCO3- = H+ + CO3-2 | 10.63 10.49 10.38 10.29
+    solid: washing soda | 286.14 | 2 Na+ + CO3-2 + 10 H2O | 1.28 0.67 0.09 -0.56
+    chemical: sodium carbonate | 105.99 | 2 Na+ + CO3-2
+    """
+  shelf = """
+    recipe: Soda
+    sodium carbonate: 150 g
+    water to make: 1 L
+    recipe: Weak soda
+    sodium carbonate: 20 g
+    water to make: 1 L
+    """
+  stdout = """
+    Soda (1000 mL)
+      At -2.0 °C: uncertain
+        The table goes no colder than 0.0 °C.
+        A rough estimate, at 0.0 °C:
+          217.03 g of washing soda
+          pH 12.25, ionic strength 1.97 mol/L
+      At 0.0 °C: crystals
+        217.03 g of washing soda
+        pH 12.25, ionic strength 1.97 mol/L
+      Lowest clear storage temperature: 13.6 °C (below that, crystals of washing soda)
+      Dilution for -2.0 to 20.0 °C: uncertain, since the table doesn't cover all of that
+
+    Weak soda (1000 mL)
+      At -2.0 °C: uncertain
+        The table goes no colder than 0.0 °C.
+        A rough estimate, at 0.0 °C:
+          pH 12.07, ionic strength 0.56 mol/L
+      Lowest clear storage temperature: 0.0 °C (the table can't vouch for lower)
+      Dilution for -2.0 to 20.0 °C: uncertain, since the table doesn't cover all of that
+
+    """
+  with_tool(() => {
+    write_file("table", table)
+    write_file("shelf", shelf)
+    expect run_command("table shelf --cold -2") == CommandResult { exit_code: 1, stdout }
+  })
+}
+
+// Its salt comes out in the warm.
+fn with_warm_salt(scene: fn()) {
+  with_tool(() => {
+    write_file("table", warm_salt_table())
+    write_file("weak", "recipe: Weak bath\nwarm salt: 20 g\nwater to make: 1 L\n")
+    write_file("strong", "recipe: Strong bath\nwarm salt: 200 g\nwater to make: 1 L\n")
+    scene()
+  })
+}
+
+fn warm_salt_table() -> Text {
+  table_with("K+ X-", "solid: warm salt | 100 | K+ + X- | -0.7 0.2")
+}
+
+test "a liquid that's too strong at night doesn't hide the crystals of a warmer hour"
+    with scenarios {
+  stdout = """
+    Strong bath (1000 mL)
+      At 5.0 °C: uncertain
+        The ionic strength is 1.85 mol/L, over the table's limit of 1.5.
+        A rough estimate, at 5.0 °C:
+          14.54 g of warm salt
+          pH 7.37, ionic strength 1.85 mol/L
+      At 10.9 °C: crystals
+        50.20 g of warm salt
+        pH 7.25, ionic strength 1.50 mol/L
+      Lowest clear storage temperature: none that the table can vouch for
+      Dilution for 5.0 to 20.0 °C: add 829 mL of water, to make 1829 mL
+
+    """
+  with_warm_salt(() => {
+    write_file("table", warm_salt_table().replace("strength: 3", "strength: 1.5"))
+    expect run_command("table strong") == CommandResult { exit_code: 1, stdout }
+
+    // Up to here, its crystals are only a rough estimate.
+    expect run_command("table strong --room 10.8").exit_code == 3
+    expect run_command("table strong --room 10.9").exit_code == 1
+  })
+}
+
+test "a night that's colder than the table is only uncertain if there are no crystals within it"
+    with scenarios {
+  stdout = """
+    Weak bath (1000 mL)
+      At -2.0 °C: uncertain
+        The table goes no colder than 0.0 °C.
+        A rough estimate, at 0.0 °C:
+          pH 7.47, ionic strength 0.20 mol/L
+      Lowest clear storage temperature: 0.0 °C (the table can't vouch for lower)
+      Dilution for -2.0 to 20.0 °C: uncertain, since the table doesn't cover all of that
+
+    """
+  with_warm_salt(() => {
+    expect run_command("table weak --cold -2") == CommandResult { exit_code: 3, stdout }
+  })
+}
+
+// The acid is only strong enough to pass the limit from 5 to 15 °C, and the sugar comes out at 17.
+test "a clear night and then a doubt don't hide the crystals beyond them" with scenarios {
+  table =
+    samples.sugar_text("0 0 1").replace("strength: 6", "strength: 0.1").replace(": S", ": S A-")
+  with_tool(() => {
+    write_file("table", "{table}\nacid: HA = H+ + A- | 4 0 4\nchemical: sour | 100 | HA")
+    write_file("drops", "recipe: Drops\nsugar: 20 g\nsour: 100 g\nwater to make: 1 L")
+    result = run_command("table drops --cold 0")
+    expect result.exit_code == 1
+    expect result.stdout.lines().filter(line => line.starts_with("  At ")).join(",")
+      == "  At 0.0 °C: clear,  At 5.1 °C: uncertain,  At 17.0 °C: crystals"
+  })
+}
+
 test "--details lists the ions and the salts that could form" with scenarios {
   details = """
       Dissolved at 20.0 °C, in mol/L:
