@@ -114,6 +114,13 @@ fn main() -> u8 {
     every report.recipe_text(_, _, outlook, _) returned _ { outlook.verdict() == :clear }
   }
 
+  // One that reports crystals for any recipe exits with 1, unless it can't print them all.
+  claim if run returned _ {
+    every report.recipe_text(_, _, outlook, _) returned _ {
+      if outlook.verdict() == :crystals { result == 1 }
+    }
+  }
+
   // Once its options are read, it doesn't exit with 0 unless the whole report was printed.
   claim after cli.read<Options>(_) returned _ { result != 0 or run returned _ }
 

@@ -40,6 +40,14 @@ fn Bottle.first_cloudy(self, cold: Int, room: Int) -> Int? {
   none
 }
 
+fn Bottle.first_crystals(self, cold: Int, room: Int) -> Int? {
+  for tenths in cold..=room {
+    if @verdict(tenths) == "crystals" { return tenths }
+  }
+
+  none
+}
+
 fn Bottle.forecast(self, tenths: Int) -> Text {
   var text = "  At {degrees(tenths)} °C: {@verdict(tenths)}\n", indent = "    "
   if tenths < 0 { text += "    The table goes no colder than 0.0 °C.\n" }
@@ -103,8 +111,10 @@ fn Bottle.dilution(self, cold: Int, room: Int) -> Text {
 }
 
 pub fn Bottle.report(self, cold: Int, room: Int) -> Text {
-  var text = "Syrup ({@millilitres} mL)\n" + @forecast(cold)
-  if @first_cloudy(cold, room) is some(tenths) and tenths != cold { text += @forecast(tenths) }
+  var shown: List<Int> = [cold]
+  if @first_cloudy(cold, room) is some(tenths) { shown.push_unique(tenths) }
+  if @first_crystals(cold, room) is some(tenths) { shown.push_unique(tenths) }
+  text = "Syrup ({@millilitres} mL)\n" + shown.map(tenths => @forecast(tenths)).join("")
   span = if cold == room { degrees(cold) } else { "{degrees(cold)} to {degrees(room)}" }
   text
     + "  Lowest clear storage temperature: {@keeping(room)}\n"
@@ -112,6 +122,6 @@ pub fn Bottle.report(self, cold: Int, room: Int) -> Text {
 }
 
 pub fn Bottle.exit_code(self, cold: Int, room: Int) -> u8 {
-  tenths = @first_cloudy(cold, room) else return 0
-  if @verdict(tenths) == "crystals" { 1 } else { 3 }
+  if @first_crystals(cold, room) is not none { return 1 }
+  if @first_cloudy(cold, room) is none { 0 } else { 3 }
 }

@@ -31,6 +31,20 @@ pub fn Outlook.new(known: Constants, recipe: Recipe, expected: Span) -> Outlook 
 
   claim (result.verdict() == :clear) == storage.stays_clear(known, recipe, recipe.volume, expected)
 
+  // No doubt about one temperature hides the crystals at another.
+  claim every tenths in expected.low.units..expected.high.units + 1 {
+    if storage.has_crystals(known, recipe, tenths) returns is_found {
+      not is_found or result.verdict() == :crystals
+    }
+  }
+
+  // Nor is a rough estimate taken for them.
+  claim if result.verdict() == :crystals {
+    any tenths in expected.low.units..expected.high.units + 1 {
+      storage.has_crystals(known, recipe, tenths)
+    }
+  }
+
   // The night's forecast is for the recipe as it's mixed, at the coldest temperature.
   claim result.expected == expected
   claim identical(result.night, Forecast(known, recipe, recipe.volume, expected.low))

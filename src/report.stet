@@ -16,6 +16,9 @@ pub fn recipe_text(known: Constants, recipe: Recipe, outlook: Outlook, details: 
       + "  Dilution for {span_text(outlook.expected)}: {water_text(known, recipe, outlook)}\n"
   )
 
+  // Crystals that decide the exit code are always shown.
+  claim if outlook.verdict() == :crystals { result.contains(" °C: crystals\n") }
+
   var text = "{recipe.name} ({recipe.volume} mL)\n" + forecast_text(known, outlook.night)
   if outlook.on_the_way is some(forecast) { text += forecast_text(known, forecast) }
   text += "  Lowest clear storage temperature: {keeping_text(known, outlook.keeping)}\n"
@@ -78,6 +81,7 @@ fn keeping_text(known: Constants, keeping: Keeping?) -> Text {
 
 fn forecast_text(known: Constants, forecast: Forecast) -> Text {
   claim result.starts_with("  At {forecast.temperature} °C: {forecast.verdict().name}\n")
+  claim if forecast.verdict() == :crystals { result.contains(" °C: crystals\n") }
   claim if forecast.contents is some(found) {
     result.ends_with(
       contents_text(found, if forecast.verdict() == :uncertain { "      " } else { "    " })
@@ -85,6 +89,8 @@ fn forecast_text(known: Constants, forecast: Forecast) -> Text {
   }
 
   var text = "  At {forecast.temperature} °C: {forecast.verdict().name}\n"
+  prove if forecast.verdict() == :crystals { text.ends_with(" °C: crystals\n") }
+  prove if forecast.verdict() == :crystals { text.contains(" °C: crystals\n") }
   for doubt in forecast.doubts { text += "    {doubt_text(known, doubt)}\n" }
   contents = forecast.contents else return text
   if forecast.doubts.is_empty() { return text + contents_text(contents, "    ") }

@@ -20,6 +20,15 @@ pub fn is_clear(known: Constants, recipe: Recipe, millilitres: Int, tenths: Int)
   Forecast(known, recipe, millilitres, Celsius.units(tenths)).verdict() == :clear
 }
 
+// A rough estimate that lists crystals doesn't count.
+pub fn has_crystals(known: Constants, recipe: Recipe, tenths: Int) -> Bool {
+  claim result
+    == (Forecast(known, recipe, recipe.volume, Celsius.units(tenths)).verdict() == :crystals)
+  claim if result { known.coldest().units <= tenths <= known.warmest().units }
+
+  Forecast(known, recipe, recipe.volume, Celsius.units(tenths)).verdict() == :crystals
+}
+
 // The unbroken range of clear temperatures around `room`. If the bottle isn't clear there, it's the
 // next such range above, or failing that, the next below.
 pub fn clear_span(known: Constants, recipe: Recipe, room: Celsius) -> Span? {
