@@ -4,9 +4,6 @@
 - **Should a table that stops short of 20 °C make every recipe uncertain?** Here, without `--room`, a
   table for 0 to 10 °C is checked up to 10 °C, and the run can exit with 0. Nothing warns that a real
   room is beyond the table. With `--room 20`, the same run exits with 3.
-- **Which exit code is right for a night that's colder than the table, if there are crystals within
-  it?** Here it's 3, for uncertain. With the example table, 150 g/L of sodium carbonate exits with 3
-  at `--cold -2`, though it has crystals from 0 to 13.5 °C. It could be 1.
 
 ## Rules that must always hold
 1. A reaction whose charges don't balance is refused.
@@ -20,6 +17,8 @@
    cold night.
 7. A table with a species' name in one of README.md's three textbook forms, such as `SO42-`,
    `[Fe(CN)6]3-` or `Mg2+`, is never accepted.
+8. If my bottle has crystals at any temperature from the night up to the room, the report shows
+   crystals for it, and the run exits with 1 unless it's refused or can't print.
 
 ## Other rules
 - A table's concentration range is its two upper limits. There's no lower limit.
@@ -32,7 +31,8 @@
 - If a bottle isn't clear at room temperature, its storage range is the next clear one above, or
   failing that, below. If that range ends before the table does, the report gives its top too.
 - A bottle that's clear at night but not at some temperature up to the room's also gets a forecast for
-  the coldest of those, and that one decides the exit code.
+  the coldest of those. If it has crystals in that range and no forecast so far has that verdict, the
+  forecast for the coldest temperature with crystals follows them.
 - Without `--room`, the room is the nearest to 20 °C that the table covers, and no colder than
   `--cold`. A `--room` below `--cold` is refused.
 - Dilutions are tried in steps of 1% of the volume, or 1 mL if that's more, up to 1,000 times the

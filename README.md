@@ -26,9 +26,10 @@ own before you rely on an answer.
 | `--details` | Also lists the dissolved species, and how near each salt is to coming out. |
 
 It exits with 0 if every recipe is clear from the room's temperature down to the cold one, with 1 if
-any has crystals, and otherwise with 3 if any is uncertain. A recipe is judged at the coldest of those
-temperatures where it isn't clear, so **a 3 doesn't rule out crystals**. It exits with 2 if a file or
-an option is refused, or the report can't be printed.
+any has crystals at any tenth of a degree in that range, and otherwise with 3 if any is uncertain. The
+report shows those crystals, even if the night itself is uncertain. A rough estimate that lists crystals
+is still only uncertain, so a 3 doesn't rule them out where the table can't vouch. It exits with 2 if a
+file or an option is refused, or the report can't be printed.
 
 ## Recipes
 You can name several files, and each can hold several recipes. Ingredients are the table's chemicals
@@ -114,6 +115,9 @@ figures for it are labeled as a rough estimate.
   range and that water. The range's top is only left out if it's the table's. Apart from `--help`, the
   exit code is only 0 if the whole report was printed, and every recipe is clear from the night up to
   the room.
+- **Crystals on the way down.** If the verdict is "crystals" at any tenth of a degree from the night up
+  to the room, the report shows a forecast with that verdict, whatever is uncertain elsewhere. Unless
+  the run fails, it then exits with 1. A rough estimate never gives a recipe that verdict.
 
 These are about runs that don't crash, and say nothing of the temperatures between two tenths. They
 take the files as they were read. Splitting them into lines, fields and terms, reading their numbers,

@@ -36,7 +36,8 @@ test "a report covers each recipe" with scenarios {
   })
 }
 
-test "a night that's colder than the table is uncertain" with scenarios {
+test "a night that's colder than the table is uncertain, but its crystals at 0 °C aren't"
+    with scenarios {
   stdout = """
     Brine (1000 mL)
       At -2.5 °C: uncertain
@@ -44,12 +45,15 @@ test "a night that's colder than the table is uncertain" with scenarios {
         A rough estimate, at 0.0 °C:
           18.38 g of sylvite
           pH 7.50, ionic strength 0.32 mol/L
+      At 0.0 °C: crystals
+        18.38 g of sylvite
+        pH 7.50, ionic strength 0.32 mol/L
       Lowest clear storage temperature: 7.7 °C (below that, crystals of sylvite)
       Dilution for -2.5 to 20.0 °C: uncertain, since the table doesn't cover all of that
 
     """
   with_tool(() => {
-    expect run_command("table brine --cold -2.5") == CommandResult { exit_code: 3, stdout }
+    expect run_command("table brine --cold -2.5") == CommandResult { exit_code: 1, stdout }
   })
 }
 

@@ -17,6 +17,7 @@ pub data Outlook {
   expected: Span,
   night: Forecast,
   on_the_way: Forecast?,  // Where a bottle that's clear at night isn't, between there and the room.
+  past_doubt: Forecast?,  // Where it has crystals, if it's uncertain before it gets there.
   keeping: Keeping?,      // None if it isn't clear at any of the table's temperatures.
   water: Int?,            // The mL to add.
 }
@@ -57,6 +58,19 @@ pub fn Outlook.new(known: Constants, recipe: Recipe, expected: Span) -> Outlook 
       and identical(forecast, Forecast(known, recipe, recipe.volume, forecast.temperature))
       and every tenths in expected.low.units..forecast.temperature.units {
         storage.is_clear(known, recipe, recipe.volume, tenths)
+      }
+  }
+
+  // If neither of those has crystals and a warmer one does, the coldest that does is given too.
+  claim (result.past_doubt is none)
+    == (result.verdict() != :crystals
+      or result.night.verdict() == :crystals
+      or result.on_the_way?.verdict() == :crystals)
+  claim if result.past_doubt is some(forecast) {
+    expected.low < forecast.temperature <= expected.high
+      and identical(forecast, Forecast(known, recipe, recipe.volume, forecast.temperature))
+      and every tenths in expected.low.units..forecast.temperature.units {
+        if storage.has_crystals(known, recipe, tenths) returns is_found { not is_found }
       }
   }
 
@@ -118,11 +132,20 @@ pub fn Outlook.new(known: Constants, recipe: Recipe, expected: Span) -> Outlook 
   }
 
   prove if on_the_way is some(forecast) { forecast.verdict() != :clear }
+  is_in_doubt = (on_the_way?.verdict() else night.verdict()) == :uncertain
+  past_doubt: Forecast? = if is_in_doubt
+      and storage.first_crystals(known, recipe, expected) is some(temperature) {
+    Forecast(known, recipe, recipe.volume, temperature)
+  } else {
+    none
+  }
+
   clear = storage.clear_span(known, recipe, known.nearest_covered(expected.high))
   Outlook {
     expected,
     night,
     on_the_way,
+    past_doubt,
     water: storage.water_needed(known, recipe, expected),
     keeping: clear.map(span => Keeping {
       span,
@@ -131,4 +154,6 @@ pub fn Outlook.new(known: Constants, recipe: Recipe, expected: Span) -> Outlook 
   }
 }
 
-pub fn Outlook.verdict(self) -> Verdict { @on_the_way?.verdict() else @night.verdict() }
+pub fn Outlook.verdict(self) -> Verdict {
+  @past_doubt?.verdict() else @on_the_way?.verdict() else @night.verdict()
+}

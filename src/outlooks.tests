@@ -21,6 +21,13 @@ test "a room that's cloudy, or beyond the table, gets the next range, and above 
   expect cloudy_between(-9, -5).keeping?.span == Span { low: 0, high: 2.9 }
 }
 
+test "crystals are found however far the night and the room are beyond the table" {
+  far: Celsius = 100_000_000_000_000
+  expect cloudy_between(-far, far).past_doubt?.temperature == 3
+  expect cloudy_between(-far, 2.9).verdict() == :uncertain
+  expect cloudy_between(17, far).verdict() == :uncertain
+}
+
 // A litre holds 10 g at 10 °C.
 test "the water is for the worst temperature between the night and the room" {
   expect cloudy_between(1, 20).water is some(water) and 4000 <= water <= 4050

@@ -12,6 +12,7 @@ pub fn recipe_text(known: Constants, recipe: Recipe, outlook: Outlook, details: 
     "{recipe.name} ({recipe.volume} mL)\n"
       + forecast_text(known, outlook.night)
       + (if outlook.on_the_way is some(forecast) { forecast_text(known, forecast) } else { "" })
+      + (if outlook.past_doubt is some(forecast) { forecast_text(known, forecast) } else { "" })
       + "  Lowest clear storage temperature: {keeping_text(known, outlook.keeping)}\n"
       + "  Dilution for {span_text(outlook.expected)}: {water_text(known, recipe, outlook)}\n"
   )
@@ -21,6 +22,7 @@ pub fn recipe_text(known: Constants, recipe: Recipe, outlook: Outlook, details: 
 
   var text = "{recipe.name} ({recipe.volume} mL)\n" + forecast_text(known, outlook.night)
   if outlook.on_the_way is some(forecast) { text += forecast_text(known, forecast) }
+  if outlook.past_doubt is some(forecast) { text += forecast_text(known, forecast) }
   text += "  Lowest clear storage temperature: {keeping_text(known, outlook.keeping)}\n"
   text += "  Dilution for {span_text(outlook.expected)}: {water_text(known, recipe, outlook)}\n"
   contents = outlook.night.contents else return text

@@ -119,6 +119,24 @@ pub fn first_trouble(known: Constants, recipe: Recipe, millilitres: Int, span: S
   none
 }
 
+// The coldest temperature in the span at which the bottle surely has crystals.
+pub fn first_crystals(known: Constants, recipe: Recipe, span: Span) -> Celsius? {
+  claim if result is some(found) {
+    span.low <= found <= span.high and has_crystals(known, recipe, found.units)
+  }
+
+  claim every tenths in span.low.units..(result?.units else (span.high.units + 1)) {
+    if has_crystals(known, recipe, tenths) returns is_found { not is_found }
+  }
+
+  // Nothing is sure beyond the table, and the span can go any distance past it.
+  for tenths in max(span.low, known.coldest()).units..=min(span.high, known.warmest()).units {
+    if has_crystals(known, recipe, tenths) { return Celsius.units(tenths) }
+  }
+
+  none
+}
+
 // The search for a dilution ends at this many times the recipe's volume.
 pub const max_dilution = 1000
 

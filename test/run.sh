@@ -35,8 +35,12 @@ expect_text out 'At 15.0 °C: clear'
 expect_exit 1 "$PROGRAM" table brine --cold 0
 expect_text out '18.38 g of sylvite'
 
-expect_exit 3 "$PROGRAM" table brine --cold -1
+expect_exit 1 "$PROGRAM" table brine --cold -1
 expect_text out 'At -1.0 °C: uncertain'
+expect_text out 'At 0.0 °C: crystals'
+
+expect_exit 3 "$PROGRAM" table brine --cold 15 --room 21
+expect_text out 'At 20.1 °C: uncertain'
 
 sed 's/K+ + Cl-/2 K+ + Cl-/' table > unbalanced
 expect_exit 2 "$PROGRAM" unbalanced brine
