@@ -315,6 +315,25 @@ test "the room is taken to be within the table, unless it's given" with scenario
   })
 }
 
+test "a table that stops short of the room doesn't pass a bottle as clear" with scenarios {
+  stdout = """
+    Weak bath (1000 mL)
+      At 5.0 °C: clear
+        pH 7.37, ionic strength 0.20 mol/L
+      At 10.1 °C: uncertain
+        The table goes no warmer than 10.0 °C.
+        A rough estimate, at 10.0 °C:
+          pH 7.26, ionic strength 0.20 mol/L
+      Lowest clear storage temperature: 0.0 °C (the table can't vouch for lower)
+      Dilution for 5.0 to 20.0 °C: uncertain, since the table doesn't cover all of that
+
+    """
+  with_warm_salt(() => {
+    write_file("table", warm_salt_table().replace("0 30", "0 10").replace("13.83", "14.53"))
+    expect run_command("table weak") == CommandResult { exit_code: 3, stdout }
+  })
+}
+
 fn expect_model(bottle: Bottle, cold: Int, room: Int) {
   table = samples.sugar_text(bottle.pks.map(pk => "{pk}").join(" "))
   recipe = "recipe: Syrup\nsugar: {bottle.grams} g\nwater to make: {bottle.millilitres} mL"
