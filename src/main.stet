@@ -58,6 +58,12 @@ fn run(options: Options) -> List<Verdict> {
     )
   }
 
+  // The table has no say in those temperatures.
+  claim before report.recipe_text(_, _, outlook, _) {
+    outlook.expected.low == options.cold
+      and outlook.expected.high == (options.room else max(options.cold, 20))
+  }
+
   // Each of them is printed, and its verdict is passed on for the exit code.
   claim after report.recipe_text(_, _, outlook, _) returned text {
     if succeeds {

@@ -334,6 +334,24 @@ test "a table that stops short of the room doesn't pass a bottle as clear" with 
   })
 }
 
+test "leaving out --room is like giving 20 °C or a warmer night's, whatever the table covers"
+    with scenarios {
+  temperatures = each("0 20 40", "0 5 10", "0 5 19.9", "20.1 25 30", "30 35 40")
+  with_tool(() => {
+    write_file("table", samples.table_text.replace("0 20 40", temperatures))
+    for (cold, room) in [
+      ("-2", "20"),
+      ("5", "20"),
+      ("19.9", "20"),
+      ("20.1", "20.1"),
+      ("35", "35"),
+    ] {
+      command = "table brine stop --cold {cold}"
+      expect run_command(command) == run_command("{command} --room {room}")
+    }
+  })
+}
+
 fn expect_model(bottle: Bottle, cold: Int, room: Int) {
   table = samples.sugar_text(bottle.pks.map(pk => "{pk}").join(" "))
   recipe = "recipe: Syrup\nsugar: {bottle.grams} g\nwater to make: {bottle.millilitres} mL"
