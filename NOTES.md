@@ -1,9 +1,7 @@
 # Notes
 
 ## Open questions
-- **Should a table that stops short of 20 °C make every recipe uncertain?** Here, without `--room`, a
-  table for 0 to 10 °C is checked up to 10 °C, and the run can exit with 0. Nothing warns that a real
-  room is beyond the table. With `--room 20`, the same run exits with 3.
+None.
 
 ## Rules that must always hold
 1. A reaction whose charges don't balance is refused.
@@ -19,6 +17,7 @@
    `[Fe(CN)6]3-` or `Mg2+`, is never accepted.
 8. If my bottle has crystals at any temperature from the night up to the room, the report shows
    crystals for it, and the run exits with 1 unless it's refused or can't print.
+9. The table never decides how warm my room is.
 
 ## Other rules
 - A table's concentration range is its two upper limits. There's no lower limit.
@@ -33,8 +32,7 @@
 - A bottle that's clear at night but not at some temperature up to the room's also gets a forecast for
   the coldest of those. If it has crystals in that range and no forecast so far has that verdict, the
   forecast for the coldest temperature with crystals follows them.
-- Without `--room`, the room is the nearest to 20 °C that the table covers, and no colder than
-  `--cold`. A `--room` below `--cold` is refused.
+- A `--room` below `--cold` is refused.
 - Dilutions are tried in steps of 1% of the volume, or 1 mL if that's more, up to 1,000 times the
   recipe's volume. A recipe that's too concentrated for the table is diluted into its range.
 - If the constants make two sets of salts exactly as stable as each other, the report gives one of

@@ -22,7 +22,7 @@ own before you rely on an answer.
 | Option | |
 |-|-|
 | `-c`, `--cold DEGREES` | The coldest that the room gets, in °C to one decimal. The default is 5. |
-| `-r`, `--room DEGREES` | Its usual temperature. The default is 20, or the nearest that the table covers, and no colder than `--cold`. |
+| `-r`, `--room DEGREES` | Its usual temperature. The default is 20, or `--cold` if that's warmer, whatever the table covers. With a table that stops at 10 °C, no recipe passes as clear unless you say `--room 10` or less. |
 | `--details` | Also lists the dissolved species, and how near each salt is to coming out. |
 
 It exits with 0 if every recipe is clear from the room's temperature down to the cold one, with 1 if
@@ -111,10 +111,10 @@ figures for it are labeled as a rough estimate.
   least that would do, to within 1% of the final volume, and is only missing if nothing up to 1,000
   times the volume would do. But a band of clear volumes that's narrower than 1% can be passed over.
 - **The report.** Unless the run fails, every recipe that's read is reported, for the `--cold` and
-  `--room` that were given. The report has that night's verdict, a line for each crystal, that storage
-  range and that water. The range's top is only left out if it's the table's. Apart from `--help`, the
-  exit code is only 0 if the whole report was printed, and every recipe is clear from the night up to
-  the room.
+  `--room` that were given or their defaults, in which the table has no say. The report has that
+  night's verdict, a line for each crystal, that storage range and that water. The range's top is only
+  left out if it's the table's. Apart from `--help`, the exit code is only 0 if the whole report was
+  printed, and every recipe is clear from the night up to the room.
 - **Crystals on the way down.** If the verdict is "crystals" at any tenth of a degree from the night up
   to the room, the report shows a forecast with that verdict, whatever is uncertain elsewhere. Unless
   the run fails, it then exits with 1. A rough estimate never gives a recipe that verdict.
@@ -132,6 +132,6 @@ check holds each solid to that limit. Its other parts are only tested.
 includes turning reactions into formulas, interpolating the constants, the activity model, and adding
 up a recipe's weights. The tests use cases worked out separately, random tables of competing salts,
 and random recipes that are checked against two tables' reactions as they're written, from -30 to 100
-°C. The default room temperature, the rounding of figures, the report's other words, `--details`, the
-other exit codes and the speed of the search for water are only tested too. For one uncharged solid,
-the report and the exit code are compared with a separate, plain model.
+°C. The rounding of figures, the report's other words, `--details`, the rest of the rules for the exit
+code and the speed of the search for water are only tested too. For one uncharged solid, the report and
+the exit code are compared with a separate, plain model.

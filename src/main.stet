@@ -14,10 +14,10 @@ import ./report
 // Exits with 0 if all stay clear, 1 if any has crystals, and otherwise 3 if any is uncertain.
 data Options {
   constants: cli.File,  // the table of acid and solubility constants
-  recipes: Files,       // files with one or more recipes each
-  cold: Celsius = 5,    // the coldest that the room gets, in °C
-  room: Celsius?,       // its usual temperature, in °C (20.0 by default, if the table covers it)
-  details: Bool,        // also list the dissolved ions, and how near each salt is to coming out
+  recipes: Files,  // files with one or more recipes each
+  cold: Celsius = 5,  // the coldest that the room gets, in °C
+  room: Celsius?,  // its usual temperature, in °C (20.0 by default, or --cold if that's warmer)
+  details: Bool,  // also list the dissolved ions, and how near each salt is to coming out
 } where (room else cold) >= cold, "--room is below --cold"
 
 type Files = List<cli.File> where it.size > 0
@@ -52,10 +52,7 @@ fn run(options: Options) -> List<Verdict> {
 
   // Each report is of its own recipe's outlook, for the temperatures that were asked for.
   claim before report.recipe_text(known, recipe, outlook, _) {
-    identical(
-      outlook,
-      Outlook(known, recipe, outlooks.expected_span(known, options.cold, options.room)),
-    )
+    identical(outlook, Outlook(known, recipe, outlooks.expected_span(options.cold, options.room)))
   }
 
   // The table has no say in those temperatures.
@@ -83,7 +80,7 @@ fn run(options: Options) -> List<Verdict> {
     shelf.append(read_file(file, text => recipes.parse(text, known)))
   }
 
-  expected = outlooks.expected_span(known, options.cold, options.room)
+  expected = outlooks.expected_span(options.cold, options.room)
   var verdicts = List<Verdict>()
   for at, recipe in shelf {
     invariant every each in shelf[..at] {

@@ -307,10 +307,10 @@ test "a mixture that can't be solved gets no figures and no advice" with scenari
   })
 }
 
-test "the room is taken to be within the table, unless it's given" with scenarios {
+test "a short table is enough if the room is said to be within it" with scenarios {
   with_tool(() => {
     write_file("table", samples.table_text.replace("0 20 40", "0 5 10"))
-    expect run_command("table stop").stdout.contains("5.0 to 10.0 °C: none needed")
+    expect run_command("table stop --room 10").stdout.contains("5.0 to 10.0 °C: none needed")
     expect run_command("table stop --room 20").exit_code == 3
   })
 }

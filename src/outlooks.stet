@@ -5,12 +5,12 @@ import ./recipes { Recipe }
 import ./storage { Span }
 
 // The temperatures that a bottle will see: from the coldest night up to room temperature. If the
-// room's isn't given, it's 20 °C, or as near to that as the table and the night allow.
-pub fn expected_span(known: Constants, cold: Celsius, room: Celsius?) -> Span {
+// room's isn't given, it's 20 °C, or the night's if that's warmer.
+pub fn expected_span(cold: Celsius, room: Celsius?) -> Span {
   claim result.low == cold
   claim if room is some(given) { result.high == given } else { result.high >= cold }
 
-  Span { low: cold, high: room else max(known.nearest_covered(20), cold) }
+  Span { low: cold, high: room else max(20, cold) }
 }
 
 pub data Outlook {

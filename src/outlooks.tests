@@ -35,15 +35,11 @@ test "the water is for the worst temperature between the night and the room" {
   expect cloudy_between(17, 20).water == 0
 }
 
-fn room_for(temperatures: Str, cold: Celsius) -> Celsius {
-  known = constants_file.parse(samples.table_text.replace("0 20 40", temperatures))
-  expected_span(known, cold, none).high
-}
+fn room_for(cold: Celsius) -> Celsius { expected_span(cold, none).high }
 
 test room_for {
-  "0 20 40", 5  => 20
-  "0 20 40", 25 => 25
-  "0 5 10", 5   => 10
-  "0 5 10", 15  => 15
-  "30 35 40", 5 => 30
+  5  => 20
+  15 => 20
+  20 => 20
+  25 => 25
 }

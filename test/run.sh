@@ -48,3 +48,4 @@ expect_text err "unbalanced:7: the charges don't balance"
 
 expect_exit 0 "$PROGRAM" --help
 expect_text out usage
+expect_text out "20.0 by default, or --cold if that's warmer"
