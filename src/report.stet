@@ -92,7 +92,6 @@ fn forecast_text(known: Constants, forecast: Forecast) -> Text {
 
   var text = "  At {forecast.temperature} °C: {forecast.verdict().name}\n"
   prove if forecast.verdict() == :crystals { text.ends_with(" °C: crystals\n") }
-  prove if forecast.verdict() == :crystals { text.contains(" °C: crystals\n") }
   for doubt in forecast.doubts { text += "    {doubt_text(known, doubt)}\n" }
   contents = forecast.contents else return text
   if forecast.doubts.is_empty() { return text + contents_text(contents, "    ") }
