@@ -18,6 +18,12 @@ None.
 8. If my bottle has crystals at any temperature from the night up to the room, the report shows
    crystals for it, and the run exits with 1 unless it's refused or can't print.
 9. The table never decides how warm my room is.
+10. If I put a title on the recipe that a swap prints, and run it with the same table and
+    temperatures, it exits with 0.
+11. Apart from rounding to the mg, that recipe has my volume, and as much as mine of every component
+    but the positive ions that were swapped.
+12. No earlier try than the one that's advised would have done.
+13. The rest of the report, and the exit code, speak of the recipe as I wrote it, whatever its swaps.
 
 ## Other rules
 - A table's concentration range is its two upper limits. There's no lower limit.
@@ -43,8 +49,16 @@ None.
   but H+. Charges go up to 9, counts to 99, and pK values to ±200.
 - Ingredients' names ignore capitals and spacing, and one that's listed twice is added up. Species'
   names are exact. A volume is a whole number of mL, up to a million litres.
+- A swap's weights are worked out exactly, and rounded once, so a true half of a mg always goes up.
+  A molar mass is taken as it's written, if it has up to 15 significant digits.
+- An ingredient that weighs 0 g can be swapped. Its swap takes its turn, and is listed like any other.
+- Swaps are tried for a recipe that's uncertain too, so long as the table covers the night and the room.
+  If it can't be solved at night, it has no note, so a try with any note is passed over.
+- A try is passed over if it has a weight that a recipe couldn't give in g, which is one of over
+  9,223,372,036,854.775 g.
 - A line that begins with `#` is a comment, even with no space after it. So a table's solid or chemical
-  can't have a name that begins with one. Nor can it hold a colon, or be "recipe" or "water to make".
+  can't have a name that begins with one. Nor can it hold a colon, or be "recipe", "swap" or
+  "water to make".
 - A line ends at any of Unicode's line breaks, such as a CR alone or a word processor's U+2028.
   A no-break space, or any other of Unicode's, is read as a plain one.
 - The first mistake in any file stops the run before anything is printed.
