@@ -1,0 +1,62 @@
+// Which chemicals can stand in for each other, and how much of one replaces the other.
+import ./constants { Constants, Substance, proton }
+
+pub type Swap {
+  pub readonly ingredient: Substance,
+  pub readonly stand_in: Substance,
+  moles_out: Int,  // So many moles of the ingredient...
+  moles_in: Int,   // ...are replaced by so many of the stand-in.
+}
+  claim @moles_out > 0 and @moles_in > 0
+
+// Whether this is a component that no swap may change: H+, or any that isn't a positive ion.
+spec fn is_kept(known: Constants, component: Int) -> Bool {
+  component == 0 or (known.species.get(component) is some(species) and species.charge <= 0)
+}
+
+spec fn count_of(substance: Substance, component: Int) -> Int {
+  substance.formula.counts.get(component) else 0
+}
+
+// Whether `m` moles of `a` and `n` moles of `b` hold the same of those, and that isn't nothing.
+spec fn supply_the_same(known: Constants, m: Int, a: Substance, n: Int, b: Substance) -> Bool {
+  (any i in 0..known.component_count { is_kept(known, i) and count_of(a, i) != 0 })
+    and every i in 0..known.component_count {
+      if is_kept(known, i) { m * count_of(a, i) == n * count_of(b, i) }
+    }
+}
+
+// Returns none if the two differ in more than water and their positive ions.
+pub fn Swap.new(known: Constants, ingredient: Substance, stand_in: Substance) -> Swap? {
+  claim if result is some(swap) {
+    identical(swap.ingredient, ingredient)
+      and identical(swap.stand_in, stand_in)
+      and supply_the_same(known, swap.moles_out, ingredient, swap.moles_in, stand_in)
+  }
+
+  // A pair is only refused if no amounts of the two would match.
+  claim if result is none {
+    every m: Int, n: Int {
+      if m > 0 and n > 0 { not supply_the_same(known, m, ingredient, n, stand_in) }
+    }
+  }
+
+  taken = kept_counts(known, ingredient)
+  supplied = kept_counts(known, stand_in)
+  first = try taken.find_where(count => count != 0)
+  if supplied[first].sign() != taken[first].sign() { return none }
+  moles_out = supplied[first].abs()
+  moles_in = taken[first].abs()
+  for i, count in taken {
+    if moles_out * count != moles_in * supplied[i] { return none }
+  }
+
+  Swap { ingredient, stand_in, moles_out, moles_in }
+}
+
+// A substance's count of each component, with 0 for the positive ions other than H+.
+fn kept_counts(known: Constants, substance: Substance) -> List<Int> {
+  List.filled_by(known.component_count, i => {
+    if i == proton or known.species[i].charge <= 0 { substance.formula.counts[i] } else { 0 }
+  })
+}

@@ -1,0 +1,63 @@
+import ./constants_file
+
+const table_text = """
+  temperatures: 0 20
+  max concentration: 10
+  max ionic strength: 6
+  activity: ideal
+  components: Na+ K+ Ca+2 CO3-2 Cl- B(OH)3
+  acid: H2O = H+ + OH- | 15 14
+  acid: HCO3- = H+ + CO3-2 | 10 10
+  acid: B(OH)3 + H2O = H+ + B(OH)4- | 9 9
+  chemical: soda         | 105.99 | 2 Na+ + CO3-2
+  chemical: potash       | 138.21 | 2 K+ + CO3-2
+  solid: hydrate         | 330.46 | 4 K+ + 2 CO3-2 + 3 H2O | 0 0
+  chemical: triple       | 300    | 2 Na+ + 2 K+ + Ca+2 + 3 CO3-2
+  chemical: bicarbonate  | 100.12 | K+ + HCO3-
+  chemical: baking soda  | 84.01  | Na+ + HCO3-
+  chemical: lye          | 40     | Na+ + OH-
+  chemical: lime         | 74.09  | Ca+2 + 2 OH-
+  chemical: salt         | 58.44  | Na+ + Cl-
+  chemical: acid         | 36.46  | H+ + Cl-
+  chemical: salted soda  | 164.43 | 3 Na+ + CO3-2 + Cl-
+  chemical: boric acid   | 61.83  | B(OH)3
+  chemical: borax        | 381.37 | 2 Na+ + 2 B(OH)3 + 2 B(OH)4- + 3 H2O
+  chemical: metaborate   | 101.83 | Na+ + B(OH)4-
+  chemical: tetraborate  | 305.5  | 2 K+ + 2 B(OH)3 + 2 B(OH)4-
+  """
+
+fn swap_of(ingredient: Str, stand_in: Str) -> Swap? {
+  known = constants_file.parse(table_text)
+  Swap(
+    known,
+    known.substance(ingredient) else panic("it's in the table"),
+    known.substance(stand_in) else panic("it's in the table"),
+  )
+}
+
+test "the stand-in supplies as much of all but the positive ions" {
+  (ingredient, stand_in, moles) = each(
+    ("soda", "potash", 1.0),
+    ("soda", "hydrate", 0.5),
+    ("triple", "hydrate", 1.5),
+    ("baking soda", "bicarbonate", 1.0),
+    ("lye", "lime", 0.5),
+    ("borax", "tetraborate", 1.0),
+  )
+  expect swap_of(ingredient, stand_in).map(swap => F64(swap.moles_in) / F64(swap.moles_out))
+    == moles
+}
+
+test "a pair that differs in H+, a negative ion or a molecule is refused, either way round" {
+  (a, b) = each(
+    ("soda", "bicarbonate"),
+    ("soda", "salted soda"),
+    ("soda", "salt"),
+    ("salt", "acid"),
+    ("lye", "acid"),
+    ("lye", "metaborate"),
+    ("borax", "metaborate"),
+    ("borax", "boric acid"),
+  )
+  expect swap_of(a, b) is none and swap_of(b, a) is none
+}
