@@ -200,7 +200,7 @@ fn read_substance(
 ) -> Substance {
   entries.check_name(entry, name)
   if not recipes.can_be_ingredient(name) {
-    rule = `a name can't hold a colon, begin with #, or be "recipe" or "water to make"`
+    rule = `a name can't hold a colon, begin with #, or be "recipe", "swap" or "water to make"`
     fail entry.mistake("{rule}, since a recipe couldn't use it")
   }
 

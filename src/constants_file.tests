@@ -82,6 +82,8 @@ test "a bad line is refused with its number and the reason" {
     ("chemical: lye | 0 | Na+ + OH-", "isn't a molar mass"),
     ("chemical: lye | 40", "expected NAME"),
     ("chemical: a: b | 40 | Na+ + OH-", "can't hold a colon"),
+    ("chemical: swap | 40 | Na+ + OH-", "a recipe couldn't use it"),
+    ("solid: SWAP | 40 | Na+ + OH- | 1 1 1", "a recipe couldn't use it"),
     ("chemical: lye | 40 | Na+ OH-", "isn't a species with an optional count"),
     ("acid: HCO3- | 1 1 1", "needs one ="),
     ("chemical: | 40 | Na+ + OH-", "can't be blank"),

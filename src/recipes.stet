@@ -1,6 +1,7 @@
 // Reads recipes, and works out how much of each component they put in the bottle.
-import ./constants { Constants, proton }
+import ./constants { Constants, Substance, proton }
 import ./entries { Entry, Mistake }
+import ./swaps { Swap }
 
 pub type Millilitres = Int where 1 <= it <= 1_000_000_000
 
@@ -8,6 +9,7 @@ pub data Recipe {
   name: Text,
   volume: Millilitres,  // What it's made up to with water.
   moles: List<F64>,     // One for each of the table's components. That of H+ is negative in a base.
+  swaps: List<Swap> = [],
 }
 
 // The mol/L of each component, if the recipe is made up to `millilitres` in all.
@@ -49,10 +51,23 @@ pub fn parse(text: Str, known: Constants) -> List<Recipe> {
 // Whether a line that begins with this name is read as an ingredient.
 pub fn can_be_ingredient(name: Str) -> Bool {
   key = entries.key_of(name)
-  not (key.has(':') or key.starts_with("#") or key is "recipe" | "water to make")
+  not (key.has(':') or key.starts_with("#") or key is "recipe" | "swap" | "water to make")
+}
+
+// No ingredient is swapped twice, and no name is both swapped and a stand-in.
+spec fn are_apart(listed: [Swap]) -> Bool {
+  every i, a in listed {
+    every j, b in listed {
+      a.ingredient.name != b.stand_in.name and (i == j or a.ingredient.name != b.ingredient.name)
+    }
+  }
 }
 
 fn read_recipe(title: Entry, lines: [Entry], known: Constants) -> Recipe {
+  claim if succeeds {
+    result.swaps.size == lines.count(entry => entry.key == "swap") and are_apart(result.swaps)
+  }
+
   if title.key != "recipe" {
     fail title.mistake("a recipe has to begin with \"recipe: NAME\"")
   }
@@ -60,7 +75,13 @@ fn read_recipe(title: Entry, lines: [Entry], known: Constants) -> Recipe {
   entries.check_name(title, title.value)
 
   var volume: Millilitres? = none, moles = List.filled(known.component_count, 0.0)
+  var listed = List<Swap>()
   for entry in lines {
+    if entry.key == "swap" {
+      listed.push(read_swap(entry, lines, listed, known))
+      continue
+    }
+
     if entry.key == "water to make" {
       if volume is not none { fail entry.mistake("\"water to make\" is given twice") }
       volume = read_volume(entry.value) else fail entry.mistake(
@@ -69,8 +90,7 @@ fn read_recipe(title: Entry, lines: [Entry], known: Constants) -> Recipe {
       continue
     }
 
-    substance = known.substance(entry.key)
-      else fail entry.mistake("the table has no chemical or solid called \"{entry.key}\"")
+    substance = look_up(known, entry, entry.key)
     grams = read_grams(entry.value)
       else fail entry.mistake("expected a weight that isn't negative, as in 250 mg, 4.5 g or 1 kg")
     for i, count in substance.formula.counts {
@@ -82,7 +102,42 @@ fn read_recipe(title: Entry, lines: [Entry], known: Constants) -> Recipe {
     name: title.value,
     volume: volume else fail title.mistake("this recipe needs a line like \"water to make: 1 L\""),
     moles,
+    swaps: listed,
   }
+}
+
+fn look_up(known: Constants, entry: Entry, name: Str) -> read Substance {
+  known.substance(name)
+    else fail entry.mistake("the table has no chemical or solid called \"{name}\"")
+}
+
+// `lines` is the whole recipe, since a swap may come before its ingredient.
+fn read_swap(entry: Entry, lines: [Entry], earlier: [Swap], known: Constants) -> Swap {
+  [first, second] = entry.value.split('|').map(field => field.trim())
+    else fail entry.mistake("expected INGREDIENT | STAND-IN")
+  key = entries.key_of(first)
+  if not lines.any(line => line.key == key) {
+    fail entry.mistake("\"{first}\" isn't one of this recipe's ingredients")
+  }
+
+  ingredient = look_up(known, entry, first)
+  stand_in = look_up(known, entry, second)
+  if earlier.any(swap => swap.ingredient.name == ingredient.name) {
+    fail entry.mistake("\"{first}\" is swapped twice")
+  }
+
+  if earlier.any(swap => swap.stand_in.name == ingredient.name) {
+    fail entry.mistake("\"{first}\" can't be both swapped and a stand-in")
+  }
+
+  if stand_in.name == ingredient.name
+      or earlier.any(swap => swap.ingredient.name == stand_in.name) {
+    fail entry.mistake("\"{second}\" can't be both swapped and a stand-in")
+  }
+
+  Swap(known, ingredient, stand_in) else fail entry.mistake(
+    "\"{second}\" can't replace \"{first}\": a swap may only change positive ions other than H+"
+  )
 }
 
 type Quantity = Decimal(6)

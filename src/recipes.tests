@@ -55,6 +55,56 @@ test "a bad recipe is refused at the right line" {
   panic("the recipe was accepted")
 }
 
+test "swaps are kept in order, wherever they stand, and may share a stand-in" {
+  known = samples.known()
+  recipe =
+    samples.recipe(known, "Swap: SODA  Ice|Potash, soda: 1 g, soda ice: 0 g, swap: soda | potash")
+  expect recipe.swaps.map(swap => "{swap.ingredient.name} to {swap.stand_in.name}").join(", ")
+    == "soda ice to potash, soda to potash"
+  expect recipe.moles == samples.recipe(known, "soda: 1 g").moles
+}
+
+// The lines begin at the third, and the ingredients follow them.
+test "a bad swap is refused at its line, or the later of two that clash" {
+  (lines, line, reason) = each(
+    ("swap:", 3, "expected INGREDIENT | STAND-IN"),
+    ("swap: soda", 3, "expected INGREDIENT | STAND-IN"),
+    ("swap: 5 g", 3, "expected INGREDIENT | STAND-IN"),
+    ("swap: soda | potash |", 3, "expected INGREDIENT | STAND-IN"),
+    ("swap: | potash", 3, "isn't one of this recipe's ingredients"),
+    ("swap: potash | soda", 3, "isn't one of this recipe's ingredients"),
+    ("swap: soda |", 3, "no chemical or solid"),
+    ("swap: soda | metol", 3, "called \"metol\""),
+    ("swap: water to make | soda", 3, "no chemical or solid"),
+    ("swap: swap | soda", 3, "no chemical or solid"),
+    ("swap: soda | baking soda", 3, "can't replace"),
+    ("swap: soda | baking soda, lye: -1 g", 3, "can't replace"),
+    ("swap: soda | Soda", 3, "both swapped and a stand-in"),
+    ("swap: soda | potash, swap: Soda | potash", 4, "swapped twice"),
+    ("swap: soda | potash, swap: soda | soda ice", 4, "swapped twice"),
+    ("swap: soda | potash, swap: soda ice | soda", 4, "\"soda\" can't be both"),
+    ("swap: soda ice | soda, swap: soda | potash", 4, "\"soda\" can't be both"),
+  )
+  known = samples.known()
+  _ = samples.recipe(known, "{lines}, soda: 1 g, soda ice: 1 g") catch mistake {
+    expect mistake.line == line and mistake.message.contains(reason)
+    return
+  }
+
+  panic("the recipe was accepted")
+}
+
+test "a swap belongs to just the recipe whose title it follows" {
+  known = samples.known()
+  soda = "recipe: a\nsoda: 1 g\nwater to make: 1 L\nswap: soda | potash\n"
+  potash = "recipe: b\npotash: 1 g\nwater to make: 1 L\n"
+  expect parse("{soda}{potash}swap: potash | soda\n{soda}{potash}", known)
+      .map(recipe => recipe.swaps.size)
+    == [1, 1, 1, 0]
+  expect parse("{soda}{potash}swap: soda | potash", known) fails Mistake { line: some(8), .. }
+  expect parse("swap: soda | potash\n{soda}", known) fails Mistake { line: some(1), .. }
+}
+
 // What a mole of each puts in, as H+, Na+, K+, Cl-, Ac- and CO3-2.
 table Ingredient | molar_mass: F64 | counts: [Int; 6] {
   acid           | 100.0           | [1, 0, 0, 1, 0, 0]
@@ -104,6 +154,7 @@ const name_parts: List<Str> = [
   ":",
   "|",
   "Recipe",
+  "Swap",
   "water to make",
 ]
 
