@@ -8,8 +8,41 @@ pub type Millilitres = Int where 1 <= it <= 1_000_000_000
 pub data Recipe {
   name: Text,
   volume: Millilitres,  // What it's made up to with water.
-  moles: List<F64>,     // One for each of the table's components. That of H+ is negative in a base.
-  swaps: List<Swap> = [],
+  moles: List<F64>,  // One for each of the table's components. That of H+ is negative in a base.
+  portions: List<Portion>,  // As they're listed, so a name may come more than once.
+  swaps: List<Swap>,
+}
+
+pub data Portion { substance: Substance, weight: Weight }
+
+// The solver works in floats, but a swap's weights are rounded from exact ones.
+pub data Weight { grams: F64, nanograms: i128 }
+
+pub fn Recipe.new(
+  known: Constants,
+  take name: Text,
+  volume: Millilitres,
+  take portions: List<Portion>,
+  take listed: List<Swap> = [],
+) -> Recipe {
+  var moles = List.filled(known.component_count, 0.0)
+  for Portion { substance, weight } in portions {
+    for i, count in substance.formula.counts {
+      moles[i] += F64(count) * weight.grams / substance.molar_mass
+    }
+  }
+
+  Recipe { name, volume, moles, portions, swaps: listed }
+}
+
+// All that's weighed out under this name.
+pub fn Recipe.nanograms(self, name: Str) -> i128 {
+  var total: i128 = 0
+  for Portion { substance, weight } in @portions {
+    if substance.name == name { total += weight.nanograms }
+  }
+
+  total
 }
 
 // The mol/L of each component, if the recipe is made up to `millilitres` in all.
@@ -74,8 +107,7 @@ fn read_recipe(title: Entry, lines: [Entry], known: Constants) -> Recipe {
 
   entries.check_name(title, title.value)
 
-  var volume: Millilitres? = none, moles = List.filled(known.component_count, 0.0)
-  var listed = List<Swap>()
+  var volume: Millilitres? = none, portions = List<Portion>(), listed = List<Swap>()
   for entry in lines {
     if entry.key == "swap" {
       listed.push(read_swap(entry, lines, listed, known))
@@ -91,19 +123,14 @@ fn read_recipe(title: Entry, lines: [Entry], known: Constants) -> Recipe {
     }
 
     substance = look_up(known, entry, entry.key)
-    grams = read_grams(entry.value)
+    weight = read_weight(entry.value)
       else fail entry.mistake("expected a weight that isn't negative, as in 250 mg, 4.5 g or 1 kg")
-    for i, count in substance.formula.counts {
-      moles[i] += F64(count) * grams / substance.molar_mass
-    }
+    portions.push(Portion { substance, weight })
   }
 
-  Recipe {
-    name: title.value,
-    volume: volume else fail title.mistake("this recipe needs a line like \"water to make: 1 L\""),
-    moles,
-    swaps: listed,
-  }
+  millilitres =
+    volume else fail title.mistake("this recipe needs a line like \"water to make: 1 L\"")
+  Recipe(known, title.value, millilitres, portions, listed)
 }
 
 fn look_up(known: Constants, entry: Entry, name: Str) -> read Substance {
@@ -140,7 +167,7 @@ fn read_swap(entry: Entry, lines: [Entry], earlier: [Swap], known: Constants) ->
   )
 }
 
-type Quantity = Decimal(6)
+pub type Quantity = Decimal(6)
 
 const letters = ascii_set_where(c => c.is_letter())
 
@@ -152,12 +179,16 @@ fn read_quantity(text: Str) -> (Quantity, Text)? {
   (number, text[unit_start..].lower_ascii())
 }
 
-fn read_grams(text: Str) -> F64? {
+pub fn Weight.in_grams(grams: Quantity) -> Weight {
+  Weight { grams: F64(grams), nanograms: i128(grams.units) * 1000 }
+}
+
+fn read_weight(text: Str) -> Weight? {
   (number, unit) = try read_quantity(text)
   match unit {
-    "mg" => F64(number) / 1000.0
-    "g" => F64(number)
-    "kg" => F64(number) * 1000.0
+    "mg" => Weight { grams: F64(number) / 1000.0, nanograms: number.units }
+    "g" => Weight.in_grams(number)
+    "kg" => Weight { grams: F64(number) * 1000.0, nanograms: i128(number.units) * 1_000_000 }
     else => none
   }
 }

@@ -13,14 +13,17 @@ test "a file holds several recipes, and each adds up its components" {
     water to make: 300 ml
     """
   [first, second] = parse(text, samples.known()) else panic("there are two recipes")
-  expect first == Recipe { name: "First", volume: 500, moles: [-0.25, 0.25, 2.0, 0.0, 0.0, 1.0] }
+  expect first.name == "First" and first.volume == 500 and first.swaps.is_empty()
+  expect first.moles == [-0.25, 0.25, 2.0, 0.0, 0.0, 1.0]
+  expect first.nanograms("potash") == 100_000_000_000 and first.nanograms("lye") == 25_000_000_000
   expect first.totals(250) == [-1.0, 1.0, 8.0, 0.0, 0.0, 4.0]
   expect first.concentration(500) == 6.5
   expect second.volume == 300 and second.concentration(300) == 0.0
 }
 
 test "a weight that's negative, unclear or in an unknown unit is refused" {
-  expect read_grams(each("-1 g", "5", "g", "1,5 g", "5 oz", "5 mL", "nan g", "1e400 g", "")) is none
+  expect read_weight(each("-1 g", "5", "g", "1,5 g", "5 oz", "5 mL", "nan g", "1e400 g", ""))
+    is none
 }
 
 test read_volume {
@@ -163,5 +166,6 @@ test "any name that a table accepts is weighed out when a recipe uses it" {
   line = each("chemical: {name} | 100 | S", "solid: {name} | 100 | S | 0 0 0")
   known = constants_file.parse("{samples.sugar_text("0 0 0")}\n{line}") catch _ { return }
   expect parse("recipe: Any\nwater to make: 1 L\n{name.trim()}: 100 g", known)
-    == [Recipe { name: "Any", volume: 1000, moles: [0.0, 1.0] }]
+      .map(recipe => (recipe.name, recipe.volume, recipe.moles))
+    == [("Any", 1000, [0.0, 1.0])]
 }
