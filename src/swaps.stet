@@ -1,5 +1,7 @@
 // Which chemicals can stand in for each other, and how much of one replaces the other.
-import ./constants { Constants, Substance, proton }
+import big { Integer }
+import ./constants { Constants, MolarMass, Substance, proton }
+import ./fractions { Fraction }
 
 pub type Swap {
   pub readonly ingredient: Substance,
@@ -59,4 +61,31 @@ fn kept_counts(known: Constants, substance: Substance) -> List<Int> {
   List.filled_by(known.component_count, i => {
     if i == proton or known.species[i].charge <= 0 { substance.formula.counts[i] } else { 0 }
   })
+}
+
+// The weight of the stand-in that replaces this weight of the ingredient, in the same unit.
+pub fn Swap.replacement(self, weight: Integer) -> Fraction {
+  Fraction(
+    weight.mul(exact(@stand_in.molar_mass)).mul_int(@moles_in),
+    exact(@ingredient.molar_mass).mul_int(@moles_out),
+  )
+}
+
+// What goes in has just as much as what came out, of every component but the positive ions. Each
+// side is count * weight / molar mass, with the divisors moved across.
+pub proof fn nothing_else_changes(known: Constants, a: Substance, b: Substance, weight: Integer) {
+  claim if Swap(known, a, b) is some(swap) and swap.replacement(weight) returns added {
+    every i in 0..known.component_count {
+      if is_kept(known, i) {
+        count_of(b, i) * added.top.value() * exact(a.molar_mass).value()
+          == count_of(a, i) * weight.value() * added.bottom.value() * exact(b.molar_mass).value()
+      }
+    }
+  }
+}
+
+// A molar mass as its decimals give it, times 10^16. That's whole, since it has at most 17 digits.
+fn exact(molar_mass: MolarMass) -> Integer {
+  (digits, exponent) = molar_mass.decimal_digits() else panic("a molar mass is finite")
+  Integer.from_int(10).pow(exponent + 16).mul_int(digits)
 }

@@ -1,0 +1,35 @@
+// Exact fractions. With floats, a weight of just half a mg could be rounded either way.
+import big { Integer }
+
+pub type Fraction { pub readonly top: Integer, pub readonly bottom: Integer }
+  claim @bottom.value() > 0
+
+pub fn Fraction.new(take top: Integer, take bottom: Integer = Integer.from_int(1)) -> Fraction {
+  require bottom.sign() > 0
+
+  Fraction { top, bottom }
+}
+
+pub fn Fraction.plus(self, other: Fraction) -> Fraction {
+  claim result.top.value() * @bottom.value() * other.bottom.value()
+    == (@top.value() * other.bottom.value() + other.top.value() * @bottom.value())
+      * result.bottom.value()
+
+  Fraction {
+    top: @top.mul(other.bottom).add(other.top.mul(@bottom)),
+    bottom: @bottom.mul(other.bottom),
+  }
+}
+
+// The nearest whole number of steps.
+pub fn Fraction.in_steps_of(self, step: Int) -> Integer {
+  require step > 0
+
+  // It's out by no more than half a step, and by that much only if it went up.
+  spec whole = step * @bottom.value()
+  claim if @top.value() >= 0 {
+    -whole < 2 * (result.value() * whole - @top.value()) <= whole
+  }
+
+  @top.div_rounded(@bottom.mul_int(step), :half_up) else panic("the bottom is above 0")
+}
