@@ -119,6 +119,25 @@ pub fn first_trouble(known: Constants, recipe: Recipe, millilitres: Int, span: S
   none
 }
 
+// A temperature in the span at which the bottle isn't clear. The one that spoiled a bottle usually
+// spoils the next in a search, so that's tried first. Those below it were clear, so they're tried
+// last.
+pub fn trouble_from(
+  known: Constants,
+  recipe: Recipe,
+  millilitres: Int,
+  span: Span,
+  suspect: Celsius,
+) -> Celsius? {
+  require millilitres > 0 and span.low <= suspect <= span.high
+
+  claim (result is none) == stays_clear(known, recipe, millilitres, span)
+  claim if result is some(trouble) { span.low <= trouble <= span.high }
+
+  first_trouble(known, recipe, millilitres, Span { ..span, low: suspect })
+    else first_trouble(known, recipe, millilitres, Span { ..span, high: suspect })
+}
+
 // The coldest temperature in the span at which the bottle surely has crystals.
 pub fn first_crystals(known: Constants, recipe: Recipe, span: Span) -> Celsius? {
   claim if result is some(found) {
@@ -170,8 +189,6 @@ pub fn water_needed(known: Constants, recipe: Recipe, span: Span) -> Int? {
     is_nearly_ruled_out(known, recipe, volume, span)
   }
 
-  // The temperature that spoiled one volume usually spoils the next, so it's tried first. Those
-  // below it were clear with less water, so they're tried last.
   var millilitres: Int = recipe.volume, suspect = span.low
   while millilitres <= max_dilution * recipe.volume {
     invariant span.low <= suspect <= span.high
@@ -181,8 +198,7 @@ pub fn water_needed(known: Constants, recipe: Recipe, span: Span) -> Int? {
       is_nearly_ruled_out(known, recipe, volume, span)
     }
 
-    suspect = first_trouble(known, recipe, millilitres, Span { ..span, low: suspect })
-      else first_trouble(known, recipe, millilitres, Span { ..span, high: suspect })
+    suspect = trouble_from(known, recipe, millilitres, span, suspect)
       else return millilitres - recipe.volume
 
     millilitres += max(millilitres / 100, 1)

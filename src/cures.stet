@@ -1,0 +1,67 @@
+// Searches for the first try of a recipe's swaps that keeps it clear at full strength.
+//
+// The stand-in can bring out crystals of its own, so the tries that do may be a narrow band. The
+// search goes through them all for that reason, and doesn't bisect.
+import ./constants { Celsius, Constants }
+import ./forecasts { Forecast }
+import ./recipes { Recipe }
+import ./storage { Span }
+import ./trials { Trial }
+
+pub type Cure = none_needed | beyond_table | found(Trial) | none_found
+
+// The components that the note in a recipe's report names.
+fn noted(known: Constants, recipe: Recipe, night: Celsius) -> List<Text> {
+  Forecast(known, recipe, recipe.volume, night).contents?.unchecked else []
+}
+
+// Whether this try stays clear, and its note names nothing that the recipe's own doesn't.
+spec fn would_do(known: Constants, recipe: Recipe, span: Span, number: Int) -> Bool {
+  require 1 <= number <= 100 * recipe.swaps.size
+
+  Trial(recipe, number) is some(trial)
+    and storage.stays_clear(known, trial.recipe(known), recipe.volume, span)
+    and every name in noted(known, trial.recipe(known), span.low) {
+      noted(known, recipe, span.low).has(name)
+    }
+}
+
+pub fn find(known: Constants, recipe: Recipe, span: Span) -> Cure {
+  require span.low <= span.high
+
+  claim (result is :none_needed) == storage.stays_clear(known, recipe, recipe.volume, span)
+  claim (result is :beyond_table) == (span.low < known.coldest() or span.high > known.warmest())
+
+  // The try that's advised would do, and no earlier one would have.
+  claim if result is :found(trial) {
+    any number in 1..100 * recipe.swaps.size + 1 {
+      identical(Trial(recipe, number), some(trial))
+        and would_do(known, recipe, span, number)
+        and every earlier in 1..number { not would_do(known, recipe, span, earlier) }
+    }
+  }
+
+  claim if result is :none_found {
+    every number in 1..100 * recipe.swaps.size + 1 { not would_do(known, recipe, span, number) }
+  }
+
+  if span.low < known.coldest() or span.high > known.warmest() { return :beyond_table }
+  var suspect = storage.first_trouble(known, recipe, recipe.volume, span) else return :none_needed
+  own_note = noted(known, recipe, span.low)
+  for number in 1..trials.count(recipe) + 1 {
+    invariant span.low <= suspect <= span.high
+    invariant every earlier in 1..number { not would_do(known, recipe, span, earlier) }
+
+    trial = Trial(recipe, number) else continue
+    mixed = trial.recipe(known)
+
+    // The temperature that spoiled one try usually spoils the next. Both of these take one
+    // forecast, so they come before the whole span.
+    if not storage.is_clear(known, mixed, mixed.volume, suspect.units) { continue }
+    if not noted(known, mixed, span.low).all(name => own_note.has(name)) { continue }
+    suspect =
+      storage.trouble_from(known, mixed, mixed.volume, span, suspect) else return :found(trial)
+  }
+
+  :none_found
+}

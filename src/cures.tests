@@ -1,0 +1,81 @@
+import ./constants_file
+import ./samples
+
+// A mole of each chloride weighs 100 g. With a mole of Cl- in all, a litre holds 10^-pK mol of a
+// salt's positive ion, and `lines` gives those salts.
+fn cure_text(lines: Str, recipe: Str, low: Celsius = 0, high: Celsius = 20) -> Text {
+  known = constants_file.parse("""
+    temperatures: 0 10 20
+    max concentration: 10
+    max ionic strength: 6
+    activity: ideal
+    components: Na+ K+ Li+ Mg+2 Cl- Br-
+    acid: H2O = H+ + OH- | 15 14.5 14
+    chemical: sodium | 100 | Na+ + Cl-
+    chemical: potassium | 100 | K+ + Cl-
+    chemical: lithium | 100 | Li+ + Cl-
+    chemical: magnesium | 200 | Mg+2 + 2 Cl-
+    chemical: bromide | 100 | K+ + Br-
+    {lines}
+    """)
+  match find(known, samples.recipe(known, recipe), Span { low, high }) {
+    :none_needed => "none needed"
+    :beyond_table => "beyond the table"
+    :found(trial) => trial.shares.map(share => "{share.percent}% {share.name}").join(", ")
+    :none_found => "none found"
+  }
+}
+
+fn salts(sodium: Str, potassium: Str = "-2 -2 -2") -> Text {
+  "solid: halite | 100 | Na+ + Cl- | {sodium}\nsolid: sylvite | 100 | K+ + Cl- | {potassium}"
+}
+
+const brine = "sodium: 100 g, swap: sodium | potassium"
+
+// 10^-0.5 is 0.316.
+test "the swap is for the worst temperature, wherever that falls" {
+  expect cure_text(salts(each("0.5 0 -1", "-1 0.5 -1", "-1 0 0.5")), brine) == "69% sodium"
+}
+
+test "the first and the last try can each be the one" {
+  expect cure_text(salts("0.001 0 0"), brine) == "1% sodium"
+  expect cure_text(salts("3 3 3"), brine) == "100% sodium"
+}
+
+// 10^-0.16 is 0.692, and 10^-0.17 is 0.676.
+test "a single try that would do is found, between crystals in the cold and in the warm" {
+  expect cure_text(salts("0.5 0 -1", "-1 0 0.16"), brine) == "69% sodium"
+  expect cure_text(salts("-1 0 0.5", "0.16 0 -1"), brine) == "69% sodium"
+  expect cure_text(salts("0.5 0 -1", "-1 0 0.17"), brine) == "none found"
+  expect cure_text(salts("-1 0 0.5", "0.17 0 -1"), brine) == "none found"
+}
+
+test "no swap is needed for a clear recipe, and none is advised beyond the table" {
+  table = salts("0.5 0 -1")
+  expect cure_text(table, brine, 11, 20) == "none needed"
+  expect cure_text(table, brine, 11, 20.1) == "beyond the table"
+  expect cure_text(table, brine, -0.1, 20) == "beyond the table"
+}
+
+test "a stand-in that has no solid is passed over, unless the recipe's note names it already" {
+  recipe = "sodium: 100 g, swap: sodium | lithium"
+  expect cure_text(salts("0.5 0 -1"), recipe) == "none found"
+  expect cure_text(salts("0.5 0 -1"), "{recipe}, lithium: 1 mg") == "69% sodium"
+}
+
+test "a try is passed over if it takes away the ion that another's only solid needs" {
+  table = "{salts("3 3 3")}\nsolid: sodium bromide | 100 | Na+ + Br- | -2 -2 -2"
+  expect cure_text(table, "{brine}, bromide: 1 g") == "none found"
+  expect cure_text(salts("3 3 3"), "{brine}, bromide: 1 g") == "100% sodium"
+}
+
+// Its 10.2 mol/L fall by 0.0255 with each try, and its ionic strength rises by as much from 5.1.
+test "a recipe that's beyond the table's concentration can be swapped into its range" {
+  table = "{salts("-2 -2 -2")}\nsolid: bitter | 200 | Mg+2 + 2 Cl- | -3 -3 -3"
+  expect cure_text(table, "sodium: 510 g, swap: sodium | magnesium") == "8% sodium"
+}
+
+test "a swap of nothing still takes its turn" {
+  recipe = "lithium: 0 g, swap: lithium | potassium, {brine}"
+  expect cure_text(salts("0.5 0 -1"), recipe) == "100% lithium, 69% sodium"
+}
