@@ -525,3 +525,264 @@ test "a report that can't be printed isn't a success" with scenarios {
     expect process.wait_for_exit(1m) == 2
   })
 }
+
+const alkali_table = """
+  temperatures: 0 10 20 30
+  max concentration: 10
+  max ionic strength: 8
+  activity: debye-huckel
+  components: Na+ K+ Li+ CO3-2 Br-
+  acid: H2O = H+ + OH- | 14.94 14.53 14.17 13.83
+  acid: HCO3- = H+ + CO3-2 | 10.63 10.49 10.38 10.29
+  solid: washing soda | 286.14 | 2 Na+ + CO3-2 + 10 H2O | 1.28 0.67 0.09 -0.56
+  solid: potassium carbonate hydrate | 330.46 | 4 K+ + 2 CO3-2 + 3 H2O | -2.44 -2.44 -2.44 -2.44
+  chemical: sodium carbonate | 105.99 | 2 Na+ + CO3-2
+  chemical: potassium carbonate | 138.21 | 2 K+ + CO3-2
+  chemical: potassium bicarbonate | 100.12 | K+ + HCO3-
+  chemical: potassium bromide | 119.00 | K+ + Br-
+  chemical: lithium carbonate | 73.89 | 2 Li+ + CO3-2
+  """
+
+fn run_shelf(table: [u8], shelf: Str, options: Str = "--cold 4") -> CommandResult {
+  write_file("table", table)
+  write_file("shelf", shelf)
+  run_command("table shelf {options}")
+}
+
+test "a recipe with a swap is told how much to replace, and one without isn't" with scenarios {
+  shelf = """
+    recipe: Soda
+    sodium carbonate: 200 g
+    swap: sodium carbonate | potassium carbonate
+    water to make: 1 L
+    recipe: Weak soda
+    sodium carbonate: 20 g
+    swap: sodium carbonate | potassium carbonate
+    water to make: 1 L
+    recipe: Plain soda
+    sodium carbonate: 200 g
+    water to make: 1 L
+    """
+  stdout = """
+    Soda (1000 mL)
+      At 4.0 °C: crystals
+        302.33 g of washing soda
+        pH 12.17, ionic strength 2.49 mol/L
+      Lowest clear storage temperature: 19.0 °C (below that, crystals of washing soda)
+      Dilution for 4.0 to 20.0 °C: add 1286 mL of water, to make 2286 mL
+      Swap for 4.0 to 20.0 °C: 66% of sodium carbonate
+        sodium carbonate: 68 g
+        potassium carbonate: 172.127 g
+        water to make: 1000 mL
+
+    Weak soda (1000 mL)
+      At 4.0 °C: clear
+        pH 11.96, ionic strength 0.56 mol/L
+      Lowest clear storage temperature: 0.0 °C (the table can't vouch for lower)
+      Dilution for 4.0 to 20.0 °C: none needed
+      Swap for 4.0 to 20.0 °C: none needed
+
+    Plain soda (1000 mL)
+      At 4.0 °C: crystals
+        302.33 g of washing soda
+        pH 12.17, ionic strength 2.49 mol/L
+      Lowest clear storage temperature: 19.0 °C (below that, crystals of washing soda)
+      Dilution for 4.0 to 20.0 °C: add 1286 mL of water, to make 2286 mL
+
+    """
+  with_tool(() => {
+    expect run_shelf(alkali_table, shelf) == CommandResult { exit_code: 1, stdout }
+  })
+}
+
+test "a second swap begins once the first is used in full" with scenarios {
+  shelf = """
+    recipe: Double paper developer
+    metol: 6 g
+    sodium sulfite: 90 g
+    hydroquinone: 24 g
+    sodium carbonate monohydrate: 160 g
+    potassium bromide: 4 g
+    swap: sodium sulfite | potassium sulfite
+    swap: sodium carbonate monohydrate | potassium carbonate
+    water to make: 1 L
+    """
+  stdout = """
+    Double paper developer (1000 mL)
+      At 4.0 °C: crystals
+        197.31 g of sodium carbonate decahydrate
+        pH 10.14, ionic strength 3.81 mol/L
+      Lowest clear storage temperature: 15.5 °C (below that, crystals of sodium carbonate decahydrate)
+      Dilution for 4.0 to 20.0 °C: add 883 mL of water, to make 1883 mL
+      Swap for 4.0 to 20.0 °C: 100% of sodium sulfite, 31% of sodium carbonate monohydrate
+        metol: 6 g
+        hydroquinone: 24 g
+        sodium carbonate monohydrate: 110.4 g
+        potassium bromide: 4 g
+        potassium sulfite: 113.007 g
+        potassium carbonate: 55.284 g
+        water to make: 1000 mL
+
+    """
+  with_tool(() => {
+    expect run_shelf(example_table, shelf) == CommandResult { exit_code: 1, stdout }
+  })
+}
+
+test "a stand-in that brings out its own crystals only cures the weaker bath" with scenarios {
+  shelf = """
+    recipe: Sulfate bath
+    sodium sulfate: 80 g
+    swap: sodium sulfate | potassium sulfate
+    water to make: 1 L
+    recipe: Strong sulfate bath
+    sodium sulfate: 150 g
+    swap: sodium sulfate | potassium sulfate
+    water to make: 1 L
+    """
+  stdout = """
+    Sulfate bath (1000 mL)
+      At 4.0 °C: crystals
+        39.82 g of sodium sulfate decahydrate
+        pH 7.71, ionic strength 1.32 mol/L
+      Lowest clear storage temperature: 8.1 °C (below that, crystals of sodium sulfate decahydrate)
+      Dilution for 4.0 to 20.0 °C: add 282 mL of water, to make 1282 mL
+      Swap for 4.0 to 20.0 °C: 27% of sodium sulfate
+        sodium sulfate: 58.4 g
+        potassium sulfate: 26.5 g
+        water to make: 1000 mL
+
+    Strong sulfate bath (1000 mL)
+      At 4.0 °C: crystals
+        198.61 g of sodium sulfate decahydrate
+        pH 7.71, ionic strength 1.32 mol/L
+      Lowest clear storage temperature: 16.9 °C (below that, crystals of sodium sulfate decahydrate)
+      Dilution for 4.0 to 20.0 °C: add 1424 mL of water, to make 2424 mL
+      Swap for 4.0 to 20.0 °C: none found
+
+    """
+  with_tool(() => {
+    expect run_shelf(example_table, shelf) == CommandResult { exit_code: 1, stdout }
+  })
+}
+
+test "a swapped recipe lists each name once, as the table spells it, before the note"
+    with scenarios {
+  shelf = """
+    recipe: Mixed alkali
+    Swap: Sodium  Carbonate | potassium carbonate hydrate
+    potassium carbonate hydrate: 10 g
+    sodium carbonate: 50 g
+    potassium bromide: 250.5 mg
+    sodium carbonate: 0.0255 kg
+    water to make: 500 mL
+    """
+  stdout = """
+    Mixed alkali (500 mL)
+      At 4.0 °C: crystals
+        88.44 g of washing soda
+        pH 12.18, ionic strength 2.78 mol/L
+      Lowest clear storage temperature: 14.0 °C (below that, crystals of washing soda)
+      Dilution for 4.0 to 20.0 °C: add 380 mL of water, to make 880 mL
+      Swap for 4.0 to 20.0 °C: 51% of sodium carbonate
+        potassium carbonate hydrate: 70.026 g
+        sodium carbonate: 36.995 g
+        potassium bromide: 0.251 g
+        water to make: 500 mL
+      Note: the table has no solid that Br- could form here.
+
+    """
+  with_tool(() => {
+    expect run_shelf(alkali_table, shelf) == CommandResult { exit_code: 1, stdout }
+  })
+}
+
+test "no swap is advised that the table can't judge" with scenarios {
+  shelf = """
+    recipe: No lithium solid
+    sodium carbonate: 200 g
+    swap: sodium carbonate | lithium carbonate
+    water to make: 1 L
+    recipe: Beyond the table
+    sodium carbonate: 300 g
+    swap: sodium carbonate | potassium carbonate
+    water to make: 1 L
+    """
+  stdout = """
+    No lithium solid (1000 mL)
+      At 4.0 °C: crystals
+        302.33 g of washing soda
+        pH 12.17, ionic strength 2.49 mol/L
+      Lowest clear storage temperature: 19.0 °C (below that, crystals of washing soda)
+      Dilution for 4.0 to 20.0 °C: add 1286 mL of water, to make 2286 mL
+      Swap for 4.0 to 20.0 °C: none found
+
+    Beyond the table (1000 mL)
+      At 4.0 °C: crystals
+        572.30 g of washing soda
+        pH 12.17, ionic strength 2.49 mol/L
+      Lowest clear storage temperature: none that the table can vouch for
+      Dilution for 4.0 to 20.0 °C: add 2412 mL of water, to make 3412 mL
+      Swap for 4.0 to 20.0 °C: none found
+
+    """
+  with_tool(() => {
+    expect run_shelf(alkali_table, shelf) == CommandResult { exit_code: 1, stdout }
+  })
+}
+
+test "a swap is uncertain if the night is beyond the table" with scenarios {
+  shelf = """
+    recipe: Weak soda
+    sodium carbonate: 20 g
+    swap: sodium carbonate | potassium carbonate
+    water to make: 1 L
+    """
+  stdout = """
+    Weak soda (1000 mL)
+      At -2.0 °C: uncertain
+        The table goes no colder than 0.0 °C.
+        A rough estimate, at 0.0 °C:
+          pH 12.07, ionic strength 0.56 mol/L
+      Lowest clear storage temperature: 0.0 °C (the table can't vouch for lower)
+      Dilution for -2.0 to 20.0 °C: uncertain, since the table doesn't cover all of that
+      Swap for -2.0 to 20.0 °C: uncertain, since the table doesn't cover all of that
+
+    """
+  with_tool(() => {
+    expect run_shelf(alkali_table, shelf, "--cold -2") == CommandResult { exit_code: 3, stdout }
+  })
+}
+
+test "a bad swap is refused with its file and line" with scenarios {
+  (swaps, message) = each(
+    (
+      "swap: sodium carbonate | potassium bicarbonate",
+      `shelf:3: "potassium bicarbonate" can't replace "sodium carbonate": `
+        + "a swap may only change positive ions other than H+",
+    ),
+    (
+      "swap: sodium carbonate | potassium carbonate\nswap: washing soda | potassium carbonate",
+      `shelf:4: "washing soda" isn't one of this recipe's ingredients`,
+    ),
+  )
+  shelf = "recipe: Soda\nsodium carbonate: 200 g\n{swaps}\nwater to make: 1 L\n"
+  with_tool(() => { expect run_shelf(alkali_table, shelf) == refused(message) })
+}
+
+test "a swap's line follows the dilution's, even for a mixture that can't be solved"
+    with scenarios {
+  ending = """
+      Dilution for 20.0 °C: none found, up to 1000 times the volume
+      Swap for 20.0 °C: 100% of sylvite
+        salt: 50 g
+        water to make: 1000 mL
+
+    """
+  table = "{samples.unsolvable_text}\nsolid: salt | 100 | Na+ + Cl- | 0 0 0"
+  shelf = "recipe: Brine\nsylvite: 50 g\nswap: sylvite | salt\nwater to make: 1 L"
+  with_tool(() => {
+    result = run_shelf(table, shelf, "--cold 20 --details")
+    expect result.exit_code == 3 and result.stdout.ends_with(ending)
+  })
+}

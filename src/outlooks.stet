@@ -1,5 +1,6 @@
 // All that's reported about one recipe.
 import ./constants { Celsius, Constants }
+import ./cures { Cure }
 import ./forecasts { Forecast, Verdict }
 import ./recipes { Recipe }
 import ./storage { Span }
@@ -20,6 +21,7 @@ pub data Outlook {
   past_doubt: Forecast?,  // Where it has crystals, if it's uncertain before it gets there.
   keeping: Keeping?,      // None if it isn't clear at any of the table's temperatures.
   water: Int?,            // The mL to add.
+  cure: Cure?,            // None if the recipe has no swap.
 }
 
 pub data Keeping {
@@ -120,6 +122,10 @@ pub fn Outlook.new(known: Constants, recipe: Recipe, expected: Span) -> Outlook 
     storage.is_nearly_ruled_out(known, recipe, volume, expected)
   }
 
+  // Just the recipes with a swap are searched, and over the same temperatures.
+  claim (result.cure is none) == recipe.swaps.is_empty()
+  claim if result.cure is some(cure) { identical(cure, cures.find(known, recipe, expected)) }
+
   trouble = storage.first_trouble(known, recipe, recipe.volume, expected)
   night = Forecast(known, recipe, recipe.volume, expected.low)
   prove (night.verdict() == :clear)
@@ -147,6 +153,7 @@ pub fn Outlook.new(known: Constants, recipe: Recipe, expected: Span) -> Outlook 
     on_the_way,
     past_doubt,
     water: storage.water_needed(known, recipe, expected),
+    cure: if recipe.swaps.is_empty() { none } else { cures.find(known, recipe, expected) },
     keeping: clear.map(span => Keeping {
       span,
       just_below: Forecast(known, recipe, recipe.volume, span.low - 0.1),

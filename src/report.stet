@@ -1,10 +1,14 @@
 // Puts forecasts into words.
 import unicode
 import ./constants { Constants }
+import ./cures { Cure }
 import ./forecasts { Contents, Doubt, Forecast }
 import ./outlooks { Keeping, Outlook }
 import ./recipes { Recipe }
 import ./storage { Span }
+import ./trials { Trial, Weighing }
+
+const not_covered = "uncertain, since the table doesn't cover all of that"
 
 pub fn recipe_text(known: Constants, recipe: Recipe, outlook: Outlook, details: Bool) -> Text {
   // Every report has the outlook's forecasts and advice, whatever follows them.
@@ -15,6 +19,7 @@ pub fn recipe_text(known: Constants, recipe: Recipe, outlook: Outlook, details: 
       + (if outlook.past_doubt is some(forecast) { forecast_text(known, forecast) } else { "" })
       + "  Lowest clear storage temperature: {keeping_text(known, outlook.keeping)}\n"
       + "  Dilution for {span_text(outlook.expected)}: {water_text(known, recipe, outlook)}\n"
+      + (if outlook.cure is some(cure) { swap_text(cure, outlook.expected) } else { "" })
   )
 
   // Crystals that decide the exit code are always shown.
@@ -25,6 +30,7 @@ pub fn recipe_text(known: Constants, recipe: Recipe, outlook: Outlook, details: 
   if outlook.past_doubt is some(forecast) { text += forecast_text(known, forecast) }
   text += "  Lowest clear storage temperature: {keeping_text(known, outlook.keeping)}\n"
   text += "  Dilution for {span_text(outlook.expected)}: {water_text(known, recipe, outlook)}\n"
+  if outlook.cure is some(cure) { text += swap_text(cure, outlook.expected) }
   contents = outlook.night.contents else return text
   if not contents.unchecked.is_empty() {
     text += "  Note: the table has no solid that {contents.unchecked.join(" or ")} could form here.\n"
@@ -52,8 +58,35 @@ fn water_text(known: Constants, recipe: Recipe, outlook: Outlook) -> Text {
     some(0) => "none needed"
     some(water) => "add {water} mL of water, to make {recipe.volume + water} mL"
     none if is_covered => "none found, up to {storage.max_dilution} times the volume"
-    none => "uncertain, since the table doesn't cover all of that"
+    none => not_covered
   }
+}
+
+fn swap_text(cure: Cure, span: Span) -> Text {
+  "  Swap for {span_text(span)}: " + match cure {
+    :none_needed => "none needed\n"
+    :beyond_table => "{not_covered}\n"
+    :found(trial) => trial_text(trial)
+    :none_found => "none found\n"
+  }
+}
+
+// The lines after the first have to read back as a recipe.
+fn trial_text(trial: Trial) -> Text {
+  // Each weight has a line, and the volume follows them.
+  claim result.bytes.ends_with(
+    trial.weighings.flat_map(each => weighing_text(each).bytes)
+      + "    water to make: {trial.volume} mL\n".bytes
+  )
+
+  var lines = ""
+  for weighing in trial.weighings { lines += weighing_text(weighing) }
+  shares = trial.shares.map(share => "{share.percent}% of {share.name}").join(", ")
+  "{shares}\n{lines}    water to make: {trial.volume} mL\n"
+}
+
+fn weighing_text(weighing: Weighing) -> Text {
+  "    {weighing.substance.name}: {weighing.grams.text().without_trailing_zeros()} g\n"
 }
 
 fn keeping_text(known: Constants, keeping: Keeping?) -> Text {
