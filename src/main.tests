@@ -3,6 +3,7 @@ import random
 import server/scenarios { CommandResult, run_command, start_command, write_file }
 import ./model { Bottle, degrees }
 import ./samples
+import ./swap_model
 
 fn with_tool(scene: fn()) {
   files = [
@@ -785,4 +786,25 @@ test "a swap's line follows the dilution's, even for a mixture that can't be sol
     result = run_shelf(table, shelf, "--cold 20 --details")
     expect result.exit_code == 3 and result.stdout.ends_with(ending)
   })
+}
+
+// The report has to be that of the recipe without its swaps, but for the model's lines.
+fn expect_swap_model(seed: u64) {
+  bath = swap_model.random_bath(seed)
+  (ending, printed) = bath.advice()
+  options = "--cold 0 --room 2"
+  plain = run_shelf(bath.table(), bath.recipe(), options)
+  (start, note) = plain.stdout.cut_text("  Note:")
+  stdout = "{start}  Swap for 0.0 to 2.0 °C: {ending}\n{printed}"
+    + (note.map(rest => "  Note:{rest}") else "")
+  expect plain.exit_code is 0 | 1
+  expect run_shelf(bath.table(), bath.recipe() + bath.swap_lines(), options)
+    == CommandResult { ..plain, stdout }
+  expect printed.is_empty()
+    or run_shelf(bath.table(), "recipe: Swapped\n{printed}", options).exit_code == 0
+}
+
+test "a swap matches a plain model, and the recipe that it prints exits with 0" (seed: u64)
+    with scenarios {
+  with_tool(() => expect_swap_model(seed))
 }

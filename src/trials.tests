@@ -1,3 +1,4 @@
+import random
 import ./constants_file
 import ./samples
 
@@ -60,4 +61,40 @@ test "a try is mixed just as its lines would be" (soda: u32, ice: u32, step: u8)
   trial = Trial(samples.recipe(known, lines), 1 + step % 200) else panic("it's light enough")
   written = trial.weighings.map(each => "{each.substance.name}: {each.grams} g").join(",")
   expect trial.recipe(known).moles == samples.recipe(known, written).moles
+}
+
+const example_table: [u8] = embed "../examples/constants.txt"
+
+// All of the example's kinds of pair, with hydrates, acid salts, bases and shared stand-ins.
+const pairs: List<(Str, Str)> = [
+  ("sodium sulfite", "potassium sulfite"),
+  ("sodium sulfite heptahydrate", "potassium sulfite"),
+  ("sodium carbonate", "potassium carbonate hydrate"),
+  ("sodium carbonate monohydrate", "potassium carbonate hydrate"),
+  ("sodium bicarbonate", "potassium bicarbonate"),
+  ("potassium hydroxide", "sodium hydroxide"),
+  ("potassium bromide", "sodium bromide dihydrate"),
+]
+
+test "any try has the recipe's volume, and as much of all but the positive ions" (seed: u64) {
+  var rng = random.new(seed), lines = ""
+  known = constants_file.parse(example_table.utf8_lossy())
+  for (ingredient, stand_in) in rng.sample(pairs, rng.between(1, pairs.size)) {
+    lines += "swap: {ingredient} | {stand_in}, {ingredient}: {rng.below(100_000)}.5 mg,"
+  }
+
+  for substance in rng.sample(known.chemicals + known.solids, 6) {
+    lines += "{substance.name}: {rng.below(100_000)}.25 mg,"
+  }
+
+  recipe = samples.recipe(known, lines)
+  trial = Trial(recipe, rng.between(1, count(recipe))) else panic("it's light enough")
+  mixed = trial.recipe(known)
+  expect mixed.volume == recipe.volume
+  for i, moles in recipe.moles {
+    if known.species[i].name is "Na+" | "K+" { continue }
+    rounding =
+      substances(recipe).sum(each => 0.0005 * F64(each.formula.counts[i].abs()) / each.molar_mass)
+    expect mixed.moles[i].is_near(moles, rounding + 1e-12)
+  }
 }
