@@ -15,15 +15,19 @@ fn noted(known: Constants, recipe: Recipe, night: Celsius) -> List<Text> {
   Forecast(known, recipe, recipe.volume, night).contents?.unchecked else []
 }
 
-// Whether this try stays clear, and its note names nothing that the recipe's own doesn't.
+// Whether a try stays clear, and its note names nothing that the recipe's own doesn't.
+spec fn is_acceptable(known: Constants, mixed: Recipe, span: Span, own_note: [Text]) -> Bool {
+  opaque
+
+  storage.stays_clear(known, mixed, mixed.volume, span)
+    and every name in noted(known, mixed, span.low) { own_note.has(name) }
+}
+
 spec fn would_do(known: Constants, recipe: Recipe, span: Span, number: Int) -> Bool {
   require 1 <= number <= 100 * recipe.swaps.size
 
   Trial(recipe, number) is some(trial)
-    and storage.stays_clear(known, trial.recipe(known), recipe.volume, span)
-    and every name in noted(known, trial.recipe(known), span.low) {
-      noted(known, recipe, span.low).has(name)
-    }
+    and is_acceptable(known, trial.recipe(known), span, noted(known, recipe, span.low))
 }
 
 pub fn find(known: Constants, recipe: Recipe, span: Span) -> Cure {
@@ -45,23 +49,45 @@ pub fn find(known: Constants, recipe: Recipe, span: Span) -> Cure {
     every number in 1..100 * recipe.swaps.size + 1 { not would_do(known, recipe, span, number) }
   }
 
+  var suspect = storage.first_trouble(known, recipe, recipe.volume, span) else {
+    prove storage.is_clear(known, recipe, recipe.volume, span.low.units)
+    prove storage.is_clear(known, recipe, recipe.volume, span.high.units)
+    return :none_needed
+  }
+
   if span.low < known.coldest() or span.high > known.warmest() { return :beyond_table }
-  var suspect = storage.first_trouble(known, recipe, recipe.volume, span) else return :none_needed
   own_note = noted(known, recipe, span.low)
   for number in 1..trials.count(recipe) + 1 {
     invariant span.low <= suspect <= span.high
     invariant every earlier in 1..number { not would_do(known, recipe, span, earlier) }
 
     trial = Trial(recipe, number) else continue
-    mixed = trial.recipe(known)
+    suspect = spoiled_at(known, trial.recipe(known), span, suspect, own_note) else {
+      prove would_do(known, recipe, span, number)
+      return :found(trial)
+    }
 
-    // The temperature that spoiled one try usually spoils the next. Both of these take one
-    // forecast, so they come before the whole span.
-    if not storage.is_clear(known, mixed, mixed.volume, suspect.units) { continue }
-    if not noted(known, mixed, span.low).all(name => own_note.has(name)) { continue }
-    suspect =
-      storage.trouble_from(known, mixed, mixed.volume, span, suspect) else return :found(trial)
+    prove not would_do(known, recipe, span, number)
   }
 
   :none_found
+}
+
+// Returns none if this try would do, and otherwise the temperature at which to begin on the next.
+fn spoiled_at(
+  known: Constants,
+  mixed: Recipe,
+  span: Span,
+  suspect: Celsius,
+  own_note: [Text],
+) -> Celsius? {
+  require span.low <= suspect <= span.high
+
+  claim (result is none) == is_acceptable(known, mixed, span, own_note)
+  claim if result is some(next) { span.low <= next <= span.high }
+
+  // Each of these takes a single forecast, so they come before the whole span.
+  if not storage.is_clear(known, mixed, mixed.volume, suspect.units) { return suspect }
+  if not noted(known, mixed, span.low).all(name => own_note.has(name)) { return suspect }
+  storage.trouble_from(known, mixed, mixed.volume, span, suspect)
 }

@@ -63,6 +63,8 @@ fn water_text(known: Constants, recipe: Recipe, outlook: Outlook) -> Text {
 }
 
 fn swap_text(cure: Cure, span: Span) -> Text {
+  claim if cure is :found(trial) { result.ends_with(trial_text(trial)) }
+
   "  Swap for {span_text(span)}: " + match cure {
     :none_needed => "none needed\n"
     :beyond_table => "{not_covered}\n"

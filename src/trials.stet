@@ -77,6 +77,8 @@ fn part_of(recipe: Recipe, name: Str, percent: Int) -> Integer {
 
 // This goes the way that a recipe's lines do, so it's what they'd be read as, to the last bit.
 pub fn Trial.recipe(self, known: Constants) -> Recipe {
+  claim result.volume == @volume
+
   portions = @weighings.map(each => Portion {
     substance: each.substance,
     weight: Weight.in_grams(each.grams),
