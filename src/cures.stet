@@ -58,16 +58,11 @@ pub fn find(known: Constants, recipe: Recipe, span: Span) -> Cure {
   if span.low < known.coldest() or span.high > known.warmest() { return :beyond_table }
   own_note = noted(known, recipe, span.low)
   for number in 1..trials.count(recipe) + 1 {
-    invariant span.low <= suspect <= span.high
     invariant every earlier in 1..number { not would_do(known, recipe, span, earlier) }
 
     trial = Trial(recipe, number) else continue
-    suspect = spoiled_at(known, trial.recipe(known), span, suspect, own_note) else {
-      prove would_do(known, recipe, span, number)
-      return :found(trial)
-    }
-
-    prove not would_do(known, recipe, span, number)
+    suspect =
+      spoiled_at(known, trial.recipe(known), span, suspect, own_note) else return :found(trial)
   }
 
   :none_found

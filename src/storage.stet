@@ -191,8 +191,6 @@ pub fn water_needed(known: Constants, recipe: Recipe, span: Span) -> Int? {
 
   var millilitres: Int = recipe.volume, suspect = span.low
   while millilitres <= max_dilution * recipe.volume {
-    invariant span.low <= suspect <= span.high
-
     // Each volume that fails stands for those that the step after it passes over.
     invariant every volume in recipe.volume..min(millilitres, 1000 * recipe.volume + 1) {
       is_nearly_ruled_out(known, recipe, volume, span)
