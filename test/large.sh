@@ -1,6 +1,7 @@
 #!/bin/sh
 # Runs the built program, $PROGRAM, on far more than a darkroom would give it: a table of 30 ions, 225
 # complexes and 225 salts from 0 to 50 °C, with a recipe that uses every ion, and then 100 recipes.
+# The first has 15 swaps, and none of its 1,500 tries will do.
 set -eu
 
 awk 'BEGIN {
@@ -22,6 +23,7 @@ awk 'BEGIN {
 awk 'BEGIN {
   print "recipe: Everything\nwater to make: 1 L"
   for (i = 0; i < 15; i++) printf "salt %d %d: %d g\n", i, i, 5 + i
+  for (i = 0; i < 15; i++) printf "swap: salt %d %d | salt %d %d\n", i, i, (i + 1) % 15, i
   for (n = 0; n < 100; n++) {
     printf "recipe: Number %d\nwater to make: 1 L\n", n
     printf "salt %d %d: %d g\nsalt %d %d: 3 g\n", n % 15, n % 14, 1 + n % 40, n % 13, n % 11
@@ -35,3 +37,4 @@ code=0
 # Every recipe gets a definite answer and a dilution.
 [ "$(grep -cE 'At 5.0 °C: (clear|crystals)$' out)" = 101 ]
 [ "$(grep -cE 'Dilution .*: (add|none needed)' out)" = 101 ]
+[ "$(grep -c 'Swap for 5.0 to 20.0 °C: none found' out)" = 1 ]

@@ -42,6 +42,15 @@ expect_text out 'At 0.0 °C: crystals'
 expect_exit 3 "$PROGRAM" table brine --cold 15 --room 21
 expect_text out 'At 20.1 °C: uncertain'
 
+# The recipe that a swap prints is clear, once it has a title.
+{ sed 's/^components:/& Na+/' table; echo 'solid: halite | 58.44 | Na+ + Cl- | -1 -1'; } > salts
+{ cat brine; echo 'swap: sylvite | halite'; } > swapped
+expect_exit 1 "$PROGRAM" salts swapped --cold 1
+expect_text out 'Swap for 1.0 to 20.0 °C: 55% of sylvite'
+{ echo 'recipe: New brine'; sed '1,/Swap for/d' out; } > printed
+expect_text printed 'halite: 16.071 g'
+expect_exit 0 "$PROGRAM" salts printed --cold 1
+
 sed 's/K+ + Cl-/2 K+ + Cl-/' table > unbalanced
 expect_exit 2 "$PROGRAM" unbalanced brine
 expect_text err "unbalanced:7: the charges don't balance"
