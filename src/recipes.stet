@@ -62,6 +62,11 @@ pub fn parse(text: Str, known: Constants) -> List<Recipe> {
     result.size == entries.parse(text).count(entry => entry.key == "recipe")
   }
 
+  // None has swaps that clash.
+  claim if succeeds {
+    every recipe in result { are_apart(recipe.swaps) }
+  }
+
   lines = entries.parse(text)
   var recipes = List<Recipe>(), start = 0
   for end in 1..=lines.size {
