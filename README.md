@@ -2,7 +2,8 @@
 
 Predicts which salts will crystallize from darkroom stock solutions when the room gets cold. Given
 recipes and a table of acid and solubility constants, it solves each solution's equilibrium, and
-reports what comes out, the lowest clear storage temperature, and how much water would prevent it.
+reports what comes out, the lowest clear storage temperature, and how much water would prevent it. It
+can also find how much of a salt to [swap](#swaps) for another instead.
 
     stet build -o darkroom
     ./darkroom examples/constants.txt examples/shelf.txt --cold 2
@@ -39,6 +40,41 @@ file, `# ` begins a comment.
     recipe: Soda
     sodium carbonate: 150 g
     water to make: 1 L
+
+## Swaps
+Water spoils a concentrate. To keep one at full strength, name an ingredient and a stand-in for it from
+the table, anywhere after the recipe's title:
+
+    recipe: Soda
+    sodium carbonate: 200 g
+    swap: sodium carbonate | potassium carbonate
+    water to make: 1 L
+
+With the example table and `--cold 4`, the report ends:
+
+      Dilution for 4.0 to 20.0 °C: add 1286 mL of water, to make 2286 mL
+      Swap for 4.0 to 20.0 °C: 66% of sodium carbonate
+        sodium carbonate: 68 g
+        potassium carbonate: 172.127 g
+        water to make: 1000 mL
+
+That's the whole new recipe, and it only needs a title. The rest of the report, and the exit code, are
+still for the recipe as you wrote it.
+
+A swap changes only positive ions. Apart from water and the positively charged components other than
+H+, the two have to dissolve into the same components, in the same proportions. The stand-in is weighed
+to supply just as much of those. So a carbonate can replace a carbonate, whatever its water, but a
+bicarbonate can't. A recipe can have any number of swaps, and they can share a stand-in. But an
+ingredient can't be swapped twice, and no name can be both swapped and a stand-in.
+
+The tries replace 1%, 2% and so on up to 100% of the first swap's ingredient, and then keep that and do
+likewise with the next. Each name's weight is added up and rounded to the nearest mg, halves up. The
+advice is the first try that's clear at those weights, at every tenth of a degree from the night up to
+the room. A try is passed over if its report's note would name a component that your recipe's doesn't,
+since the table can't judge it. Otherwise the line ends with:
+- `none needed`, if the recipe already stays clear;
+- `uncertain, since the table doesn't cover all of that`, if the night or the room is beyond the table;
+- `none found`, if no try will do.
 
 ## The table
 
@@ -82,11 +118,12 @@ figures for it are labeled as a rough estimate.
 ## What it leaves out
 - "Clear" means that none of the table's solids forms. It knows no other salts, and no ice. There's a
   note if a component is in no solid at all, but none if just one pair of ions is missing while each
-  has another salt, as potassium thiosulfate is from the example.
+  has another salt, as potassium thiosulfate is from the example. So before you trust a swap, check
+  that the table has the salts that the stand-in could form.
 - The answers are for equilibrium in a closed bottle, and have no safety margin. A real one may stay
   supersaturated for a while, or oxidize.
 - The water that's advised is only checked at that volume. More can break up a complex or shift the
-  pH, and bring a solid out.
+  pH, and bring a solid out. Likewise, swapping more than is advised can bring out other crystals.
 - The liquid's volume is taken as fixed, and water's activity as 1. A heavy crop of a hydrate takes
   water with it, so it will weigh more than is reported: about 250 g where the example gives 217 g, for
   150 g/L of sodium carbonate at 0 °C.
@@ -110,6 +147,20 @@ figures for it are labeled as a rough estimate.
   the cold night up to the room, and it's "none needed" just when that's so already. It's the
   least that would do, to within 1% of the final volume, and is only missing if nothing up to 1,000
   times the volume would do. But a band of clear volumes that's narrower than 1% can be passed over.
+- **Which swaps are allowed.** Two chemicals are a pair just when some amounts of them supply the same
+  H+, negative ions and molecules, and that isn't nothing. No accepted recipe swaps an ingredient twice,
+  or has a name that's both swapped and a stand-in. That a good swap's line is accepted, and one for a
+  missing ingredient isn't, is only tested.
+- **The swap that's advised.** It has the recipe's volume, and its verdict is "clear" at every tenth of
+  a degree from the night up to the room, at its rounded weights. It has no new note, and no earlier try
+  would have done. None is found only if no try would do, none is needed just when the recipe stays
+  clear, and it's uncertain just when the night or the room is beyond the table. The report has a line
+  for each of its weights. What a note names, and that those lines read back as the same recipe and so
+  exit with 0, are only tested.
+- **A swap's weights.** A stand-in supplies exactly what was taken out, of all but the positive ions.
+  Its sums are exact, and the rounding is to the nearest, halves up. Putting those together into a
+  try's weights, taking the molar masses as decimals, and passing over only a weight that's too large
+  to read back, are only tested.
 - **The report.** Unless the run fails, every recipe that's read is reported, for the `--cold` and
   `--room` that were given or their defaults, in which the table has no say. The report has that
   night's verdict, a line for each crystal, that storage range and that water. The range's top is only
@@ -134,4 +185,5 @@ up a recipe's weights. The tests use cases worked out separately, random tables 
 and random recipes that are checked against two tables' reactions as they're written, from -30 to 100
 °C. The rounding of figures, the report's other words, `--details`, the rest of the rules for the exit
 code and the speed of the search for water are only tested too. For one uncharged solid, the report and
-the exit code are compared with a separate, plain model.
+the exit code are compared with a separate, plain model. So is a swap's advice, for random recipes of
+simple salts.
