@@ -1,7 +1,10 @@
 # Notes
 
 ## Open questions
-None.
+- What should `--marks` advise if the bottle isn't clear at the rounded amount? More water can break up
+  a complex or shift the pH, and bring a solid out, so plain rounding up would break rule 6. For now it
+  goes on to a later mark that's clear, which can be much more water, or else says `none found`. The
+  line doesn't say that a finer graduate would have needed less.
 
 ## Rules that must always hold
 1. A reaction whose charges don't balance is refused.
@@ -24,6 +27,10 @@ None.
     but the positive ions that were swapped.
 12. No earlier try than the one that's advised would have done.
 13. The rest of the report, and the exit code, speak of the recipe as I wrote it, whatever its swaps.
+14. The water that I'm told to add is always a whole number of marks, and never less than I'd be told
+    without `--marks`.
+15. Without `--marks`, or with `--marks 1`, no water is rounded. The option changes nothing but a
+    dilution line that gives an amount without it.
 
 ## Other rules
 - A table's concentration range is its two upper limits. There's no lower limit.
@@ -41,6 +48,9 @@ None.
 - A `--room` below `--cold` is refused.
 - Dilutions are tried in steps of 1% of the volume, or 1 mL if that's more, up to 1,000 times the
   recipe's volume. A recipe that's too concentrated for the table is diluted into its range.
+- With `--marks`, the water that's found is then rounded up to a mark. If the bottle isn't clear there,
+  the search goes on in the same steps, each rounded up to a mark. The limit of 1,000 times is on the
+  volume to make, with the rounded water in it.
 - If the constants make two sets of salts exactly as stable as each other, the report gives one of
   them. A salt that's exactly at its solubility may be given as clear, or as less than 0.01 g.
 - The report has a note for each recipe with a component that's in none of the solids that could form.
