@@ -48,6 +48,22 @@ pub fn recipe(known: Constants, lines: Str) -> Recipe {
   recipes.parse("recipe: Test\nwater to make: 1 L\n{lines.replace(",", "\n")}", known)[0]
 }
 
+// A litre holds 31.62 g of sylvite. Horn silver has this pK, and its complex lets a litre with c
+// mol of free Cl- hold another 10 c² g. So water dissolves the one salt, and brings out the other.
+pub fn silver_text(pk: Int) -> Text {
+  """
+    temperatures: 0 30
+    max concentration: 10
+    max ionic strength: 3
+    activity: ideal
+    components: K+ Ag+ Cl-
+    acid: H2O = H+ + OH- | 14.94 13.83
+    complex: AgCl3-2 = Ag+ + 3 Cl- | {pk - 1} {pk - 1}
+    solid: sylvite | 100 | K+ + Cl- | 1 1
+    solid: horn silver | 100 | Ag+ + Cl- | {pk} {pk}
+    """
+}
+
 // A table whose one solid, "sugar", has no charge and weighs 100 g/mol. A litre holds 10^(2 - pK) g
 // of it, and `pks` has those pK values at 0, 10 and 20 °C.
 pub fn sugar_text(pks: Str) -> Text {

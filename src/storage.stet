@@ -173,34 +173,61 @@ pub spec fn is_nearly_ruled_out(
   }
 }
 
+// The mL between a graduate's marks.
+pub type Marks = Int where 1 <= it <= 1000
+
 // The fewest mL of added water that keep the bottle clear over the whole span, to within 1% of the
-// final volume. Water shifts the pH and can bring a solid out, so this doesn't bisect either.
-pub fn water_needed(known: Constants, recipe: Recipe, span: Span) -> Int? {
-  require span.low <= span.high
+// final volume. Water shifts the pH and can bring a solid out, so this doesn't bisect either. It
+// only tries amounts that are on a mark, from `least` up.
+pub fn water_needed(
+  known: Constants,
+  recipe: Recipe,
+  span: Span,
+  marks: Marks = 1,
+  least: Int = 0,
+) -> Int? {
+  require span.low <= span.high and 0 <= least <= 999 * recipe.volume
 
   claim if result is some(water) {
-    0 <= water <= 999 * recipe.volume and stays_clear(known, recipe, recipe.volume + water, span)
+    least <= water <= 999 * recipe.volume
+      and water % marks == 0
+      and stays_clear(known, recipe, recipe.volume + water, span)
   }
 
-  claim (result == 0) == stays_clear(known, recipe, recipe.volume, span)
+  // It's the first of those marks just when that one will do.
+  spec first = least.round_up(marks)
+  claim (result == first)
+    == (first <= 999 * recipe.volume and stays_clear(known, recipe, recipe.volume + first, span))
 
   // The search passes over no 1% stretch of volumes that would all have done.
-  claim every volume in recipe.volume..recipe.volume + (result else (999 * recipe.volume)) {
-    is_nearly_ruled_out(known, recipe, volume, span)
+  claim every water in least..(result else (999 * recipe.volume)) {
+    if water % marks == 0 {
+      is_nearly_ruled_out(known, recipe, recipe.volume + water, span)
+    }
   }
 
-  var millilitres: Int = recipe.volume, suspect = span.low
-  while millilitres <= max_dilution * recipe.volume {
+  var water = least.round_up(marks), suspect = span.low
+  while recipe.volume + water <= max_dilution * recipe.volume {
     // Each volume that fails stands for those that the step after it passes over.
-    invariant every volume in recipe.volume..min(millilitres, 1000 * recipe.volume + 1) {
-      is_nearly_ruled_out(known, recipe, volume, span)
+    invariant every passed in least..min(water, 999 * recipe.volume + 1) {
+      if passed % marks == 0 {
+        is_nearly_ruled_out(known, recipe, recipe.volume + passed, span)
+      }
     }
 
-    suspect = trouble_from(known, recipe, millilitres, span, suspect)
-      else return millilitres - recipe.volume
-
-    millilitres += max(millilitres / 100, 1)
+    millilitres = recipe.volume + water
+    suspect = trouble_from(known, recipe, millilitres, span, suspect) else return water
+    water = (water + max(millilitres / 100, 1)).round_up(marks)
   }
 
   none
+}
+
+// The water that's needed, rounded up to a mark. The extra can bring a solid out, and then it's a
+// later mark at which the bottle is clear again.
+pub fn water_to_pour(known: Constants, recipe: Recipe, span: Span, marks: Marks) -> Int? {
+  require span.low <= span.high
+
+  least = try water_needed(known, recipe, span)
+  if least % marks == 0 { least } else { water_needed(known, recipe, span, marks, least) }
 }

@@ -1,3 +1,5 @@
+import ./constants_file
+import ./recipes
 import ./samples { with_sylvite }
 
 fn span_of(known: Constants, lines: Str, room: Celsius = 20) -> Text {
@@ -70,6 +72,38 @@ test "a small bottle's water is found to the mL" {
   known = samples.known()
   vial = Recipe { ..samples.recipe(known, "sylvite: 0.5 g"), volume: each(1, 2, 15, 16) }
   expect water_needed(known, vial, Span { low: 0, high: 20 }) == 16 - vial.volume
+}
+
+fn poured(known: Constants, lines: Str, marks: Marks, volume: recipes.Millilitres = 1000) -> Int? {
+  recipe = Recipe { ..samples.recipe(known, lines), volume }
+  water_to_pour(known, recipe, Span { low: 0, high: 20 }, marks)
+}
+
+// 583 is 11 times 53.
+test "the water is rounded up to a mark, unless it's on one" {
+  (marks, water) = each((1, 583), (2, 584), (53, 583), (50, 600), (582, 1164), (1000, 1000))
+  expect poured(samples.known(), "sylvite: 50 g", marks) == water
+}
+
+test "marks don't add water to a clear bottle, or find any for a hopeless one" {
+  expect poured(samples.known(), "sylvite: 31 g", 50) == 0
+  expect poured(with_sylvite("9 9 9"), "sylvite: 50 g", 50) is none
+}
+
+test "the rounded water can make a thousand times the volume, and no more" {
+  expect poured(samples.known(), "sylvite: 0.5 g", 999, volume: 1) == 999
+  expect poured(samples.known(), "sylvite: 0.5 g", 1000, volume: 1) is none
+}
+
+// It's clear from about 1.55 to 1.7 L, and then not until 80.6 L, or with a pK of 10, some 8,000 L.
+test "a mark at which the water brings out another salt is passed over" {
+  bath = "sylvite: 50 g, horn silver: 1.3 g"
+  known = constants_file.parse(samples.silver_text(6))
+  expect poured(known, bath, 1) == 553
+  expect poured(known, bath, 100) == 600
+  expect poured(known, bath, 1000) == 80_000
+  expect poured(known, bath, 250) is some(water) and water % 250 == 0 and 79_600 < water <= 80_500
+  expect poured(constants_file.parse(samples.silver_text(10)), bath, 250) is none
 }
 
 type Pk = Int where -1 <= it <= 4
