@@ -9,6 +9,7 @@ import ./forecasts { Verdict }
 import ./outlooks { Outlook }
 import ./recipes { Recipe }
 import ./report
+import ./storage { Marks }
 
 // Predicts which salts will crystallize from darkroom stock solutions in the cold.
 // Exits with 0 if all stay clear, 1 if any has crystals, and otherwise 3 if any is uncertain.
@@ -17,6 +18,7 @@ data Options {
   recipes: Files,  // files with one or more recipes each
   cold: Celsius = 5,  // the coldest that the room gets, in °C
   room: Celsius?,  // its usual temperature, in °C (20.0 by default, or --cold if that's warmer)
+  marks: Marks = 1,  // the mL between your graduate's marks, to round the water up to
   details: Bool,  // also list the dissolved ions, and how near each salt is to coming out
 } where (room else cold) >= cold, "--room is below --cold"
 
@@ -26,7 +28,8 @@ Options is cli.Cli {
   constants as "TABLE",
   recipes as "RECIPES",
   cold as "-c --cold DEGREES",
-  room as "-r --room DEGREES"
+  room as "-r --room DEGREES",
+  marks as "--marks ML"
 }
 
 // Why nothing, or not all of the report, was printed.
@@ -50,9 +53,12 @@ fn run(options: Options) -> List<Verdict> {
     }
   }
 
-  // Each report is of its own recipe's outlook, for the temperatures that were asked for.
+  // Each report is of its own recipe's outlook, for the temperatures and marks that were asked for.
   claim before report.recipe_text(known, recipe, outlook, _) {
-    identical(outlook, Outlook(known, recipe, outlooks.expected_span(options.cold, options.room)))
+    identical(
+      outlook,
+      Outlook(known, recipe, outlooks.expected_span(options.cold, options.room), options.marks),
+    )
   }
 
   // The table has no say in those temperatures.
@@ -87,7 +93,7 @@ fn run(options: Options) -> List<Verdict> {
       any report.recipe_text(_, reported, _, _) returned _ { identical(reported, each) }
     }
 
-    outlook = Outlook(known, recipe, expected)
+    outlook = Outlook(known, recipe, expected, options.marks)
     gap = if verdicts.is_empty() { "" } else { "\n" }
     print(gap + report.recipe_text(known, recipe, outlook, options.details))
     verdicts.push(outlook.verdict())

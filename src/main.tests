@@ -808,3 +808,174 @@ test "a swap matches a plain model, and the recipe that it prints exits with 0" 
     with scenarios {
   with_tool(() => expect_swap_model(seed))
 }
+
+test "the water is rounded up to a mark, and a clear bottle still needs none" with scenarios {
+  shelf = """
+    recipe: Soda
+    sodium carbonate: 200 g
+    water to make: 1 L
+    recipe: Weak soda
+    sodium carbonate: 20 g
+    water to make: 1 L
+    """
+  stdout = """
+    Soda (1000 mL)
+      At 4.0 °C: crystals
+        302.33 g of washing soda
+        pH 12.17, ionic strength 2.49 mol/L
+      Lowest clear storage temperature: 19.0 °C (below that, crystals of washing soda)
+      Dilution for 4.0 to 20.0 °C: add 1300 mL of water, to make 2300 mL
+
+    Weak soda (1000 mL)
+      At 4.0 °C: clear
+        pH 11.96, ionic strength 0.56 mol/L
+      Lowest clear storage temperature: 0.0 °C (the table can't vouch for lower)
+      Dilution for 4.0 to 20.0 °C: none needed
+
+    """
+  with_tool(() => {
+    expect run_shelf(alkali_table, shelf, "--cold 4 --marks 50")
+      == CommandResult { exit_code: 1, stdout }
+  })
+}
+
+test "it's the water that's rounded, and not the volume to make or a swap's recipe" with scenarios {
+  shelf = """
+    recipe: Quart of soda
+    sodium carbonate: 120 g
+    swap: sodium carbonate | potassium carbonate
+    water to make: 946 mL
+    """
+  stdout = """
+    Quart of soda (946 mL)
+      At 4.0 °C: crystals
+        99.19 g of washing soda
+        pH 12.17, ionic strength 2.49 mol/L
+      Lowest clear storage temperature: 10.5 °C (below that, crystals of washing soda)
+      Dilution for 4.0 to 20.0 °C: add 500 mL of water, to make 1446 mL
+      Swap for 4.0 to 20.0 °C: 38% of sodium carbonate
+        sodium carbonate: 74.4 g
+        potassium carbonate: 59.462 g
+        water to make: 946 mL
+
+    """
+  with_tool(() => {
+    expect run_shelf(alkali_table, shelf, "--cold 4 --marks 100")
+      == CommandResult { exit_code: 1, stdout }
+  })
+}
+
+test "water that's already on a mark stays as it is" with scenarios {
+  shelf = """
+    recipe: On a mark
+    sodium carbonate: 91.5 g
+    water to make: 1 L
+    recipe: Between marks
+    sodium carbonate: 92 g
+    water to make: 1 L
+    """
+  stdout = """
+    On a mark (1000 mL)
+      At 4.0 °C: crystals
+        9.42 g of washing soda
+        pH 12.17, ionic strength 2.49 mol/L
+      Lowest clear storage temperature: 4.7 °C (below that, crystals of washing soda)
+      Dilution for 4.0 to 20.0 °C: add 40 mL of water, to make 1040 mL
+
+    Between marks (1000 mL)
+      At 4.0 °C: crystals
+        10.77 g of washing soda
+        pH 12.17, ionic strength 2.49 mol/L
+      Lowest clear storage temperature: 4.8 °C (below that, crystals of washing soda)
+      Dilution for 4.0 to 20.0 °C: add 60 mL of water, to make 1060 mL
+
+    """
+  with_tool(() => {
+    expect run_shelf(alkali_table, shelf, "--cold 4 --marks 20")
+      == CommandResult { exit_code: 1, stdout }
+  })
+}
+
+test "the water is rounded up even if a lower mark is nearer" with scenarios {
+  shelf = """
+    recipe: Strong soda
+    sodium carbonate: 198 g
+    water to make: 1 L
+    """
+  stdout = """
+    Strong soda (1000 mL)
+      At 4.0 °C: crystals
+        296.94 g of washing soda
+        pH 12.17, ionic strength 2.49 mol/L
+      Lowest clear storage temperature: 18.8 °C (below that, crystals of washing soda)
+      Dilution for 4.0 to 20.0 °C: add 1270 mL of water, to make 2270 mL
+
+    """
+  with_tool(() => {
+    expect run_shelf(alkali_table, shelf, "--cold 4 --marks 10")
+      == CommandResult { exit_code: 1, stdout }
+  })
+}
+
+test "the water for an uncertain recipe is rounded too" with scenarios {
+  shelf = """
+    recipe: Potash
+    potassium carbonate: 375 g
+    water to make: 500 mL
+    """
+  stdout = """
+    Potash (500 mL)
+      At 4.0 °C: uncertain
+        The concentration is 16.28 mol/L, over the table's limit of 10.
+        The ionic strength is 16.27 mol/L, over the table's limit of 8.
+        A rough estimate, at 4.0 °C:
+          pH 12.47, ionic strength 16.27 mol/L
+      Lowest clear storage temperature: none that the table can vouch for
+      Dilution for 4.0 to 20.0 °C: add 750 mL of water, to make 1250 mL
+
+    """
+  with_tool(() => {
+    expect run_shelf(alkali_table, shelf, "--cold 4 --marks 250")
+      == CommandResult { exit_code: 3, stdout }
+  })
+}
+
+test "the limit of a thousand times the volume applies to the rounded water" with scenarios {
+  shelf = """
+    recipe: One drop
+    sodium carbonate: 200 mg
+    water to make: 1 mL
+    recipe: Two drops
+    sodium carbonate: 400 mg
+    water to make: 2 mL
+    """
+  stdout = """
+    One drop (1 mL)
+      At 4.0 °C: crystals
+        0.30 g of washing soda
+        pH 12.17, ionic strength 2.49 mol/L
+      Lowest clear storage temperature: 19.0 °C (below that, crystals of washing soda)
+      Dilution for 4.0 to 20.0 °C: none found, up to 1000 times the volume
+
+    Two drops (2 mL)
+      At 4.0 °C: crystals
+        0.60 g of washing soda
+        pH 12.17, ionic strength 2.49 mol/L
+      Lowest clear storage temperature: 19.0 °C (below that, crystals of washing soda)
+      Dilution for 4.0 to 20.0 °C: add 1000 mL of water, to make 1002 mL
+
+    """
+  with_tool(() => {
+    expect run_shelf(alkali_table, shelf, "--cold 4 --marks 1000")
+      == CommandResult { exit_code: 1, stdout }
+  })
+}
+
+test "marks that aren't a whole number from 1 to 1000 are refused" with scenarios {
+  marks = each("0", "2.5", "1001", "-50", "50mL", "1e2", "99999999999999999999", "")
+  with_tool(() => {
+    result = run_command("table brine --marks {marks}")
+    expect result is CommandResult { exit_code: 2, stdout: "", .. }
+    expect result.stderr.contains("--marks")
+  })
+}

@@ -3,7 +3,7 @@ import ./constants { Celsius, Constants }
 import ./cures { Cure }
 import ./forecasts { Forecast, Verdict }
 import ./recipes { Recipe }
-import ./storage { Span }
+import ./storage { Marks, Span }
 
 // The temperatures that a bottle will see: from the coldest night up to room temperature. If the
 // room's isn't given, it's 20 °C, or the night's if that's warmer.
@@ -29,7 +29,7 @@ pub data Keeping {
   just_below: Forecast,  // Shows why the span goes no lower.
 }
 
-pub fn Outlook.new(known: Constants, recipe: Recipe, expected: Span) -> Outlook {
+pub fn Outlook.new(known: Constants, recipe: Recipe, expected: Span, marks: Marks) -> Outlook {
   require expected.low <= expected.high
 
   claim (result.verdict() == :clear) == storage.stays_clear(known, recipe, recipe.volume, expected)
@@ -117,9 +117,12 @@ pub fn Outlook.new(known: Constants, recipe: Recipe, expected: Span) -> Outlook 
 
   claim (result.water == 0) == (result.verdict() == :clear)
 
-  // No less would do, to within 1%. If none is advised, that goes for up to 1,000 times the volume.
-  claim every volume in recipe.volume..recipe.volume + (result.water else (999 * recipe.volume)) {
-    storage.is_nearly_ruled_out(known, recipe, volume, expected)
+  // No lower mark would do, to within 1%. If none is advised, that goes for up to 1,000 times the
+  // volume.
+  claim every water in 0..(result.water else (999 * recipe.volume)) {
+    if water % marks == 0 {
+      storage.is_nearly_ruled_out(known, recipe, recipe.volume + water, expected)
+    }
   }
 
   // Just the recipes with a swap are searched, and over the same temperatures.
@@ -152,7 +155,7 @@ pub fn Outlook.new(known: Constants, recipe: Recipe, expected: Span) -> Outlook 
     night,
     on_the_way,
     past_doubt,
-    water: storage.water_needed(known, recipe, expected),
+    water: storage.water_to_pour(known, recipe, expected, marks),
     cure: if recipe.swaps.is_empty() { none } else { cures.find(known, recipe, expected) },
     keeping: clear.map(span => Keeping {
       span,

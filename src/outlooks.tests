@@ -4,7 +4,7 @@ import ./samples
 // Half a mole of this sugar is cloudy from 3.0 to 16.9 °C, and clear on both sides of that.
 fn cloudy_between(low: Celsius, high: Celsius) -> Outlook {
   known = constants_file.parse(samples.sugar_text("0 1 0"))
-  Outlook(known, samples.recipe(known, "sugar: 50 g"), Span { low, high })
+  Outlook(known, samples.recipe(known, "sugar: 50 g"), Span { low, high }, 1)
 }
 
 test "the storage range is the one around the room, even if the night is in another" {

@@ -35,6 +35,9 @@ expect_text out 'At 15.0 °C: clear'
 expect_exit 1 "$PROGRAM" table brine --cold 0
 expect_text out '18.38 g of sylvite'
 
+expect_exit 1 "$PROGRAM" table brine --cold 0 --marks 50
+expect_text out 'add 600 mL of water, to make 1600 mL'
+
 expect_exit 1 "$PROGRAM" table brine --cold -1
 expect_text out 'At -1.0 °C: uncertain'
 expect_text out 'At 0.0 °C: crystals'
@@ -58,3 +61,4 @@ expect_text err "unbalanced:7: the charges don't balance"
 expect_exit 0 "$PROGRAM" --help
 expect_text out usage
 expect_text out "20.0 by default, or --cold if that's warmer"
+expect_text out '--marks ML'
