@@ -353,13 +353,15 @@ test "leaving out --room is like giving 20 °C or a warmer night's, whatever the
   })
 }
 
-fn expect_model(bottle: Bottle, cold: Int, room: Int) {
+fn expect_model(bottle: Bottle, cold: Int, room: Int, marks: Int? = none) {
   table = samples.sugar_text(bottle.pks.map(pk => "{pk}").join(" "))
   recipe = "recipe: Syrup\nsugar: {bottle.grams} g\nwater to make: {bottle.millilitres} mL"
   write_file("table", table)
   write_file("syrup", recipe)
-  expect run_command("table syrup --cold {degrees(cold)} --room {degrees(room)}")
-    == CommandResult { exit_code: bottle.exit_code(cold, room), stdout: bottle.report(cold, room) }
+  option = marks.map(each => " --marks {each}") else ""
+  stdout = bottle.report(cold, room, marks else 1)
+  expect run_command("table syrup --cold {degrees(cold)} --room {degrees(room)}{option}")
+    == CommandResult { exit_code: bottle.exit_code(cold, room), stdout }
 }
 
 // The sugar is least soluble in the cold, in the warm, in the middle and at both ends.
@@ -385,7 +387,11 @@ test "the report matches that model for any bottle" (seed: u64) with scenarios {
   for edit pk in pks { pk = F64(rng.between(-4, 10)) / 4.0 + 0.015625 }
   cold = rng.between(-10, 205)
   room = rng.between(cold, 210)
-  with_tool(() => expect_model(Bottle { pks, grams, millilitres }, cold, room))
+  marks = rng.between(1, 10.pow(rng.between(1, 3)))
+  with_tool(() => {
+    expect_model(Bottle { pks, grams, millilitres }, cold, room)
+    expect_model(Bottle { pks, grams, millilitres }, cold, room, marks)
+  })
 }
 
 const example_table: [u8] = embed "../examples/constants.txt"
@@ -394,7 +400,7 @@ const example_report: [u8] = embed "../examples/report.txt"
 
 test "the example gives the report that's kept beside it" with scenarios {
   scenarios.run(main, autostart: false, files: [("t", example_table), ("r", example_shelf)], () => {
-    expect run_command("t r --cold 2")
+    expect run_command(each("t r --cold 2", "t r --cold 2 --marks 1"))
       == CommandResult { exit_code: 1, stdout: example_report.utf8_lossy() }
   })
 }
@@ -977,5 +983,39 @@ test "marks that aren't a whole number from 1 to 1000 are refused" with scenario
     result = run_command("table brine --marks {marks}")
     expect result is CommandResult { exit_code: 2, stdout: "", .. }
     expect result.stderr.contains("--marks")
+  })
+}
+
+fn run_silver_bath(millilitres: Int, marks: Int) -> CommandResult {
+  shelf = "recipe: Bath\nsylvite: 50 g\nhorn silver: 1.3 g\nwater to make: {millilitres} mL"
+  run_shelf(samples.silver_text(6), shelf, "--marks {marks}")
+}
+
+fn advised_water(report: Str) -> Int? {
+  rest = try report.cut_text(": add ").1
+  rest.cut(' ').0.to_int()
+}
+
+// This bath needs 553 mL, but 750 or 1000 mL bring out its silver.
+test "the bottle is clear with the water that's advised, whatever the marks" (marks: Marks)
+    with scenarios {
+  with_tool(() => {
+    water = advised_water(run_silver_bath(1000, marks).stdout) else panic("none was advised")
+    expect water % marks == 0 and water >= 553
+    expect run_silver_bath(1000 + water, 1).exit_code == 0
+
+    rounded = 553.round_up(marks)
+    expect water == rounded or run_silver_bath(1000 + rounded, 1).exit_code == 1
+  })
+}
+
+test "a mark that would bring out crystals isn't advised" with scenarios {
+  with_tool(() => {
+    expect run_silver_bath(2000, 1).stdout.contains(" g of horn silver")
+    plain = run_silver_bath(1000, 1)
+    stdout =
+      plain.stdout.replace("553 mL of water, to make 1553", "80000 mL of water, to make 81000")
+    expect stdout != plain.stdout
+      and run_silver_bath(1000, 1000) == CommandResult { ..plain, stdout }
   })
 }

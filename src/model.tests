@@ -92,7 +92,8 @@ fn Bottle.keeping(self, room: Int) -> Text {
   "{degrees(lows[at])} °C ({reason}){top}"
 }
 
-fn Bottle.dilution(self, cold: Int, room: Int) -> Text {
+// Water never brings this sugar out, so the next mark up is always clear.
+fn Bottle.dilution(self, cold: Int, room: Int, marks: Int) -> Text {
   if cold < 0 or room > table_end {
     return "uncertain, since the table doesn't cover all of that"
   }
@@ -101,7 +102,10 @@ fn Bottle.dilution(self, cold: Int, room: Int) -> Text {
   var millilitres = @millilitres
   while millilitres <= 1000 * @millilitres {
     if Bottle { ..self, millilitres }.first_cloudy(cold, room) is none {
-      return "add {millilitres - @millilitres} mL of water, to make {millilitres} mL"
+      var water = 0
+      while @millilitres + water < millilitres { water += marks }
+      if @millilitres + water > 1000 * @millilitres { break }
+      return "add {water} mL of water, to make {@millilitres + water} mL"
     }
 
     millilitres += max(millilitres / 100, 1)
@@ -110,7 +114,7 @@ fn Bottle.dilution(self, cold: Int, room: Int) -> Text {
   "none found, up to 1000 times the volume"
 }
 
-pub fn Bottle.report(self, cold: Int, room: Int) -> Text {
+pub fn Bottle.report(self, cold: Int, room: Int, marks: Int) -> Text {
   var shown: List<Int> = [cold]
   if @first_cloudy(cold, room) is some(tenths) { shown.push_unique(tenths) }
   if @first_crystals(cold, room) is some(tenths) { shown.push_unique(tenths) }
@@ -118,7 +122,7 @@ pub fn Bottle.report(self, cold: Int, room: Int) -> Text {
   span = if cold == room { degrees(cold) } else { "{degrees(cold)} to {degrees(room)}" }
   text
     + "  Lowest clear storage temperature: {@keeping(room)}\n"
-    + "  Dilution for {span} °C: {@dilution(cold, room)}\n"
+    + "  Dilution for {span} °C: {@dilution(cold, room, marks)}\n"
 }
 
 pub fn Bottle.exit_code(self, cold: Int, room: Int) -> u8 {
