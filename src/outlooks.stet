@@ -117,6 +117,22 @@ pub fn Outlook.new(known: Constants, recipe: Recipe, expected: Span, marks: Mark
 
   claim (result.water == 0) == (result.verdict() == :clear)
 
+  // It's a whole number of marks, and never less than is advised without them.
+  spec unrounded = storage.water_needed(known, recipe, expected)
+  claim if result.water is some(water) {
+    water % marks == 0 and unrounded is some(least) and least <= water
+  }
+
+  claim if marks == 1 { result.water == unrounded }
+
+  // It's that amount rounded up, just when that's within the limit and keeps the bottle clear.
+  claim if unrounded is some(least) {
+    rounded = least.round_up(marks)
+    (result.water == rounded)
+      == (rounded <= 999 * recipe.volume
+        and storage.stays_clear(known, recipe, recipe.volume + rounded, expected))
+  }
+
   // No lower mark would do, to within 1%. If none is advised, that goes for up to 1,000 times the
   // volume.
   claim every water in 0..(result.water else (999 * recipe.volume)) {
