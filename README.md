@@ -24,6 +24,7 @@ own before you rely on an answer.
 |-|-|
 | `-c`, `--cold DEGREES` | The coldest that the room gets, in °C to one decimal. The default is 5. |
 | `-r`, `--room DEGREES` | Its usual temperature. The default is 20, or `--cold` if that's warmer, whatever the table covers. With a table that stops at 10 °C, no recipe passes as clear unless you say `--room 10` or less. |
+| `--marks ML` | The mL between your graduate's marks, a whole number from 1 to 1000. The water to add is [rounded up](#marks) to a multiple of it. The default is 1. |
 | `--details` | Also lists the dissolved species, and how near each salt is to coming out. |
 
 It exits with 0 if every recipe is clear from the room's temperature down to the cold one, with 1 if
@@ -40,6 +41,19 @@ file, `# ` begins a comment.
     recipe: Soda
     sodium carbonate: 150 g
     water to make: 1 L
+
+## Marks
+At `--cold 4`, 200 g of sodium carbonate in 1 L needs 1286 mL of water. With `--marks 50`, that's:
+
+      Dilution for 4.0 to 20.0 °C: add 1300 mL of water, to make 2300 mL
+
+It's the water to add that's rounded, and not the volume to make. Nothing else in the report changes,
+and nor does the exit code.
+
+More water can bring a solid out, so the rounded amount is checked too. If the bottle isn't clear there,
+you're given a later mark at which it is. That can be far more water, so if it looks too much, run
+without `--marks` to compare. The line ends with `none found` if no mark is found that makes at most
+1,000 times the recipe's volume.
 
 ## Swaps
 Water spoils a concentrate. To keep one at full strength, name an ingredient and a stand-in for it from
@@ -145,8 +159,11 @@ figures for it are labeled as a rough estimate.
   missing if no temperature in the table is clear.
 - **The water.** With the water that's advised, the verdict is "clear" at every tenth of a degree from
   the cold night up to the room, and it's "none needed" just when that's so already. It's the
-  least that would do, to within 1% of the final volume, and is only missing if nothing up to 1,000
+  least mark that would do, to within 1% of the final volume, and is only missing if no mark up to 1,000
   times the volume would do. But a band of clear volumes that's narrower than 1% can be passed over.
+- **Marks.** The water is a whole number of marks, makes at most 1,000 times the volume, and is never
+  less than with marks of 1 mL. It's that amount rounded up, whenever that's within the limit and clear.
+  That `--marks` changes nothing else, and which values it refuses, are only tested.
 - **Which swaps are allowed.** Two chemicals are a pair just when some amounts of them supply the same
   H+, negative ions and molecules, and that isn't nothing. No accepted recipe swaps an ingredient twice,
   or has a name that's both swapped and a stand-in. That a good swap's line is accepted, and one for a
@@ -161,8 +178,8 @@ figures for it are labeled as a rough estimate.
   Its sums are exact, and the rounding is to the nearest, halves up. Putting those together into a
   try's weights, taking the molar masses as decimals, and passing over only a weight that's too large
   to read back, are only tested.
-- **The report.** Unless the run fails, every recipe that's read is reported, for the `--cold` and
-  `--room` that were given or their defaults, in which the table has no say. The report has that
+- **The report.** Unless the run fails, every recipe that's read is reported, for the `--cold`, `--room`
+  and `--marks` that were given or their defaults, in which the table has no say. The report has that
   night's verdict, a line for each crystal, that storage range and that water. The range's top is only
   left out if it's the table's. Apart from `--help`, the exit code is only 0 if the whole report was
   printed, and every recipe is clear from the night up to the room.
