@@ -143,64 +143,71 @@ figures for it are labeled as a rough estimate.
   150 g/L of sodium carbonate at 0 °C.
 
 ## What's proved
-- **Charges.** A reaction is accepted exactly when its charges balance, each charge is the one that
-  its name ends with, and one unbalanced line refuses the whole table. No species in an accepted
-  table has a name that's taken for a textbook's. That those are just the three forms above is only
-  tested.
+Here "clear", "crystals" and "uncertain" are the program's verdicts. A bottle *stays clear* if its verdict
+is "clear" at every tenth of a degree from the cold night up to the room.
+
+- **Charges.** A reaction whose charges don't balance is refused, and the whole table with it. One that
+  balances is never called unbalanced. Each charge is read from the end of the species' name. No accepted
+  table has a name that's caught by the check for textbook charges. That the check catches just the three
+  forms above is only tested.
 - **Crystals.** None has a negative weight. Those that are listed are exactly the solids in the solved
   mixture, however little there is of one, weighed for the whole bottle. A bottle with any is never
-  clear. The mixture has every solid and species in the table that the recipe has the parts for.
+  clear. Every solid and species in the table that the recipe has the parts for is taken into account.
 - **The table's range.** A solution that's colder, warmer or more concentrated than the table, or over
   its ionic strength, is uncertain and never clear. Any other that's solved gets a definite verdict.
-  Working out the concentration and the strength is only tested.
+  Working out the concentration and the strength is only tested, and a recipe that's exactly at the
+  concentration limit can be taken for over it.
 - **The storage range.** The verdict is "clear" at every tenth of a degree in it, and it stops only at
   the table's end or at a temperature that isn't clear. It's the range around the room's temperature
   (or the nearest that the table covers), or else the next above, or else the next below. It's only
   missing if no temperature in the table is clear.
-- **The water.** With the water that's advised, the verdict is "clear" at every tenth of a degree from
-  the cold night up to the room, and it's "none needed" just when that's so already. It's the
-  least mark that would do, to within 1% of the final volume, and is only missing if no mark up to 1,000
-  times the volume would do. But a band of clear volumes that's narrower than 1% can be passed over.
+- **The water.** With the water that's advised, the bottle stays clear. It's "none needed" just when the
+  bottle does so already. That it's the least water is only partly proved: for any lower mark, the bottle
+  fails to stay clear at that volume, or at one less than 1% below it. "None found" means the same of
+  every mark below 1,000 times the volume. So the search can miss a band of clear volumes that's narrower
+  than 1%, or one that begins in the last 1% before that limit.
 - **Marks.** The water is a whole number of marks, makes at most 1,000 times the volume, and is never
-  less than with marks of 1 mL. It's that amount rounded up, whenever that's within the limit and clear.
-  That `--marks` changes nothing else, and which values it refuses, are only tested.
-- **Which swaps are allowed.** Two chemicals are a pair just when some amounts of them supply the same
-  H+, negative ions and molecules, and that isn't nothing. No accepted recipe swaps an ingredient twice,
-  or has a name that's both swapped and a stand-in. That a good swap's line is accepted, and one for a
-  missing ingredient isn't, is only tested.
-- **The swap that's advised.** It has the recipe's volume, and its verdict is "clear" at every tenth of
-  a degree from the night up to the room, at its rounded weights. It has no new note, and no earlier try
-  would have done. None is found only if no try would do, none is needed just when the recipe stays
-  clear, and it's uncertain just when the night or the room is beyond the table. The report has a line
-  for each of its weights. What a note names, and that those lines read back as the same recipe and so
-  exit with 0, are only tested.
-- **A swap's weights.** A stand-in supplies exactly what was taken out, of all but the positive ions.
-  Its sums are exact, and the rounding is to the nearest, halves up. Putting those together into a
-  try's weights, taking the molar masses as decimals, and passing over only a weight that's too large
-  to read back, are only tested.
+  less than without `--marks`. It's that amount rounded up, whenever that's within the limit and stays
+  clear. So it can be a whole mark more than you need: where 1000 mL would just do, the search may find
+  1015 mL, which `--marks 1000` makes 2000 mL.
+- **Which swaps are allowed.** One chemical can stand in for another just when, in the right amounts,
+  the two supply the same H+, negative ions and molecules other than water, and at least one of those.
+  No accepted recipe swaps an ingredient twice, or has a name that's both swapped and a stand-in. That a
+  good swap's line is accepted, and one for a missing ingredient isn't, is only tested.
+- **The swap that's advised.** The new recipe has your volume, and stays clear at its rounded weights.
+  Its note names no component that your recipe's doesn't, and no earlier try would have done. The search
+  only finds none if no try would do. None is needed just when your recipe stays clear, and the answer is
+  uncertain just when the night or the room is beyond the table. Which components a note names, the
+  wording of the swap's lines, and that the printed recipe reads back and exits with 0, are only tested.
+- **A swap's weights.** Before it's rounded, a stand-in's weight supplies exactly the H+, negative ions
+  and molecules that were taken out. Adding two weights is exact, and rounding is to the nearest, halves
+  up. But that the printed weights are rightly worked out from those steps and the table's molar masses
+  is only tested. So is the rule that a try is only passed over for its weights if one is too large to
+  read back.
 - **The report.** Unless the run fails, every recipe that's read is reported, for the `--cold`, `--room`
-  and `--marks` that were given or their defaults, in which the table has no say. The report has that
-  night's verdict, a line for each crystal, that storage range and that water. The range's top is only
-  left out if it's the table's. Apart from `--help`, the exit code is only 0 if the whole report was
-  printed, and every recipe is clear from the night up to the room.
+  and `--marks` that were given or their defaults. The table has no say in those. The report has that
+  night's verdict, a line for each crystal, the storage range, the water, and a line for each of a swap's
+  weights. The range's top is only left out if it's the table's. Apart from `--help`, the exit code is
+  only 0 if the whole report was printed, and every recipe stays clear.
 - **Crystals on the way down.** If the verdict is "crystals" at any tenth of a degree from the night up
   to the room, the report shows a forecast with that verdict, whatever is uncertain elsewhere. Unless
   the run fails, it then exits with 1. A rough estimate never gives a recipe that verdict.
 
 These are about runs that don't crash, and say nothing of the temperatures between two tenths. They
-take the files as they were read. Splitting them into lines, fields and terms, reading their numbers,
-and missing no ingredient or acid on the way, are only tested.
+take the files and options as they were read. Splitting files into lines, fields and terms, reading their
+numbers, missing no ingredient or acid on the way, and refusing a bad option, are only tested.
 
 **Checked on every call:** each solved mixture conserves its components, has no net charge, has the
 ionic strength that it was solved at, and has just the solids that saturate it, to one part in 10⁸.
 One that fails is reported as uncertain. It's proved that no forecast skips this check, and that the
 check holds each solid to that limit. Its other parts are only tested.
 
-**Only tested:** that the solver finds an answer, and that it's the right one for the table. That
-includes turning reactions into formulas, interpolating the constants, the activity model, and adding
-up a recipe's weights. The tests use cases worked out separately, random tables of competing salts,
-and random recipes that are checked against two tables' reactions as they're written, from -30 to 100
-°C. The rounding of figures, the report's other words, `--details`, the rest of the rules for the exit
-code and the speed of the search for water are only tested too. For one uncharged solid, the report and
-the exit code are compared with a separate, plain model. So is a swap's advice, for random recipes of
-simple salts.
+**Only tested:** that the solver finds an answer, and that it's the right one for the table, which every
+verdict above rests on. That includes turning reactions into formulas, interpolating the constants, the
+activity model, and turning a recipe's weights and any added water into concentrations. The tests use
+cases worked out separately, random tables of competing salts, and random recipes that are checked
+against two tables' reactions as they're written, from -30 to 100 °C. The rounding of figures, the
+report's other words, `--details`, that `--marks` changes nothing but the water, the rest of the rules for
+the exit code and the speed of the search for water are only tested too. For one uncharged solid, the
+report and the exit code are compared with a separate, plain model. So is a swap's advice, for random
+recipes of simple salts.
