@@ -1019,3 +1019,80 @@ test "a mark that would bring out crystals isn't advised" with scenarios {
       and run_silver_bath(1000, 1000) == CommandResult { ..plain, stdout }
   })
 }
+
+const toner_table = """
+  # Made-up constants.
+  temperatures: 0 10 20 30
+  max concentration: 10
+  max ionic strength: 8
+  activity: debye-huckel
+  components: Na+ K+ Fe+2 Fe+3 CN- CO3-2
+  acid: H2O = H+ + OH- | 14.94 14.53 14.17 13.83
+  acid: HCO3- = H+ + CO3-2 | 10.63 10.49 10.38 10.29
+  complex: NaCO3- = Na+ + CO3-2 | 0.1 0.1 0.1 0.1
+  complex: Fe(CN)6-4 = Fe+2 + 6 CN- | 35 35 35 35
+  complex: Fe(CN)6-3 = Fe+3 + 6 CN- | 42 42 42 42
+  solid: sodium ferrocyanide | 484.06 | 4 Na+ + Fe(CN)6-4 + 10 H2O | 5.9 5.3 4.7 4.1
+  solid: potassium ferrocyanide | 422.39 | 4 K+ + Fe(CN)6-4 + 3 H2O | 5.4 4.8 4.2 3.7
+  solid: potassium ferricyanide | 329.24 | 3 K+ + Fe(CN)6-3 | 2 1.8 1.6 1.4
+  solid: potassium cyanide | 65.12 | K+ + CN- | -1.2 -1.2 -1.3 -1.3
+  solid: washing soda | 286.14 | 2 Na+ + CO3-2 + 10 H2O | 1.28 0.67 0.09 -0.56
+  chemical: sodium carbonate | 105.99 | 2 Na+ + CO3-2
+  solid: potassium carbonate hydrate | 330.46 | 4 K+ + 2 CO3-2 + 3 H2O | -2.44 -2.44 -2.44 -2.44
+  chemical: potassium carbonate | 138.21 | 2 K+ + CO3-2
+  """
+
+test "ferrocyanide can't be swapped for cyanide or ferricyanide" with scenarios {
+  stand_in = each("potassium cyanide", "potassium ferricyanide")
+  shelf = """
+    recipe: Toner
+    potassium ferrocyanide: 100 g
+    swap: potassium ferrocyanide | {stand_in}
+    water to make: 1 L
+    """
+  message = "shelf:3: \"{stand_in}\" can't replace \"potassium ferrocyanide\": "
+    + "a swap may only change positive ions other than H+"
+  with_tool(() => {
+    expect run_shelf(toner_table, shelf, "--cold 0") == refused(message)
+  })
+}
+
+test "sodium gives way to potassium beside a complex, and though it can form one" with scenarios {
+  shelf = """
+    recipe: Toner
+    sodium ferrocyanide: 90 g
+    swap: sodium ferrocyanide | potassium ferrocyanide
+    water to make: 1 L
+    recipe: Soda
+    sodium carbonate: 120 g
+    swap: sodium carbonate | potassium carbonate
+    water to make: 1 L
+    """
+  stdout = """
+    Toner (1000 mL)
+      At 0.0 °C: crystals
+        14.64 g of sodium ferrocyanide
+        pH 7.47, ionic strength 1.56 mol/L
+      Lowest clear storage temperature: 3.9 °C (below that, crystals of sodium ferrocyanide)
+      Dilution for 0.0 to 20.0 °C: add 199 mL of water, to make 1199 mL
+      Swap for 0.0 to 20.0 °C: 14% of sodium ferrocyanide
+        sodium ferrocyanide: 77.4 g
+        potassium ferrocyanide: 10.995 g
+        water to make: 1000 mL
+
+    Soda (1000 mL)
+      At 0.0 °C: crystals
+        110.00 g of washing soda
+        pH 12.23, ionic strength 1.97 mol/L
+      Lowest clear storage temperature: 6.6 °C (below that, crystals of washing soda)
+      Dilution for 0.0 to 20.0 °C: add 523 mL of water, to make 1523 mL
+      Swap for 0.0 to 20.0 °C: 40% of sodium carbonate
+        sodium carbonate: 72 g
+        potassium carbonate: 62.592 g
+        water to make: 1000 mL
+
+    """
+  with_tool(() => {
+    expect run_shelf(toner_table, shelf, "--cold 0") == CommandResult { exit_code: 1, stdout }
+  })
+}
