@@ -31,6 +31,7 @@
     without `--marks`.
 15. Without `--marks`, or with `--marks 1`, no water is rounded. The option changes nothing but a
     dilution line that gives an amount without it.
+16. A swap never changes a metal that's written inside a complex.
 
 ## Other rules
 - A table's concentration range is its two upper limits. There's no lower limit.

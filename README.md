@@ -75,11 +75,17 @@ With the example table and `--cold 4`, the report ends:
 That's the whole new recipe, and it only needs a title. The rest of the report, and the exit code, are
 still for the recipe as you wrote it.
 
-A swap changes only positive ions. Apart from water and the positively charged components other than
-H+, the two have to dissolve into the same components, in the same proportions. The stand-in is weighed
-to supply just as much of those. So a carbonate can replace a carbonate, whatever its water, but a
-bicarbonate can't. A recipe can have any number of swaps, and they can share a stand-in. But an
-ingredient can't be swapped twice, and no name can be both swapped and a stand-in.
+A swap goes by what the table says that each of the two dissolves into. Apart from water, they may differ
+only in positively charged components, other than H+, that are written there as terms of their own. The
+rest has to be the same components in the same proportions, and the stand-in is weighed to supply just as
+much of it. So a carbonate can replace a carbonate, whatever its water, but a bicarbonate can't. And the
+iron inside `Fe(CN)6-4` has to match, so neither ferricyanide nor cyanide can replace a ferrocyanide.
+
+**A metal that's written as its own term can be swapped away.** If your table gives potassium ferrocyanide
+as `4 K+ + Fe+2 + 6 CN-`, then potassium cyanide is accepted in its place. Write `4 K+ + Fe(CN)6-4`.
+
+A recipe can have any number of swaps, and they can share a stand-in. But an ingredient can't be swapped
+twice, and no name can be both swapped and a stand-in.
 
 The tries replace 1%, 2% and so on up to 100% of the first swap's ingredient, and then keep that and do
 likewise with the next. Each name's weight is added up and rounded to the nearest mg, halves up. The
@@ -171,7 +177,8 @@ is "clear" at every tenth of a degree from the cold night up to the room.
   clear. So it can be a whole mark more than you need: where 1000 mL would just do, the search may find
   1015 mL, which `--marks 1000` makes 2000 mL.
 - **Which swaps are allowed.** One chemical can stand in for another just when, in the right amounts,
-  the two supply the same H+, negative ions and molecules other than water, and at least one of those.
+  the two supply the same H+, negative ions, molecules other than water, and positive ions that are
+  written inside complexes, and at least one of those.
   No accepted recipe swaps an ingredient twice, or has a name that's both swapped and a stand-in. That a
   good swap's line is accepted, and one for a missing ingredient isn't, is only tested.
 - **The swap that's advised.** The new recipe has your volume, and stays clear at its rounded weights.
@@ -179,11 +186,11 @@ is "clear" at every tenth of a degree from the cold night up to the room.
   only finds none if no try would do. None is needed just when your recipe stays clear, and the answer is
   uncertain just when the night or the room is beyond the table. Which components a note names, the
   wording of the swap's lines, and that the printed recipe reads back and exits with 0, are only tested.
-- **A swap's weights.** Before it's rounded, a stand-in's weight supplies exactly the H+, negative ions
-  and molecules that were taken out. Adding two weights is exact, and rounding is to the nearest, halves
-  up. But that the printed weights are rightly worked out from those steps and the table's molar masses
-  is only tested. So is the rule that a try is only passed over for its weights if one is too large to
-  read back.
+- **A swap's weights.** Before it's rounded, a stand-in's weight supplies exactly the H+, negative ions,
+  molecules and metals in complexes that were taken out. Adding two weights is exact, and rounding is to
+  the nearest, halves up. But that the printed weights are rightly worked out from those steps and the
+  table's molar masses is only tested. So is the rule that a try is only passed over for its weights if
+  one is too large to read back.
 - **The report.** Unless the run fails, every recipe that's read is reported, for the `--cold`, `--room`
   and `--marks` that were given or their defaults. The table has no say in those. The report has that
   night's verdict, a line for each crystal, the storage range, the water, and a line for each of a swap's

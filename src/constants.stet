@@ -1,6 +1,6 @@
 // A table of acid and solubility constants, with each substance written in terms of its components.
 import ./entries
-import ./reactions { Charge }
+import ./reactions { Charge, Term }
 
 pub type Celsius = Decimal(1)
 
@@ -22,7 +22,12 @@ pub data Formula {
 pub data Species { name: Text, charge: Charge, formula: Formula }
 
 // A solid or another chemical, which can be weighed out for a recipe.
-pub data Substance { name: Text, molar_mass: MolarMass, formula: Formula }
+pub data Substance {
+  name: Text,
+  molar_mass: MolarMass,
+  products: List<Term>,  // What it dissolves into, as the table writes it.
+  formula: Formula,
+}
 
 // How the ions' charges weaken each other. It has to be the one that the constants were fitted
 // with.

@@ -218,7 +218,7 @@ fn read_substance(
     fail entry.mistake("\"{name}\" holds none of the components")
   }
 
-  Substance { name, molar_mass, formula }
+  Substance { name, molar_mass, products: reaction.right, formula }
 }
 
 fn read_pks(known: Constants, entry: Entry, text: Str) -> List<F64> {

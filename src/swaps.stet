@@ -11,24 +11,24 @@ pub type Swap {
 }
   claim @moles_out > 0 and @moles_in > 0
 
-// Whether this is a component that no swap may change: H+, or any that isn't a positive ion.
-spec fn is_kept(known: Constants, component: Int) -> Bool {
-  component == 0 or (known.species.get(component) is some(species) and species.charge <= 0)
-}
-
-spec fn count_of(substance: Substance, component: Int) -> Int {
-  substance.formula.counts.get(component) else 0
+// How much a substance holds of a component that no swap may change. That's all of it, but for a
+// positive ion other than H+ that's written as a term of its own.
+spec fn kept(known: Constants, substance: Substance, component: Int) -> Int {
+  count = substance.formula.counts.get(component) else 0
+  if component != 0 and known.species.get(component) is some(ion) and ion.charge > 0 {
+    count - substance.products.sum(term => if term.name == ion.name { term.count } else { 0 })
+  } else {
+    count
+  }
 }
 
 // Whether `m` moles of `a` and `n` moles of `b` hold the same of those, and that isn't nothing.
 spec fn supply_the_same(known: Constants, m: Int, a: Substance, n: Int, b: Substance) -> Bool {
-  (any i in 0..known.component_count { is_kept(known, i) and count_of(a, i) != 0 })
-    and every i in 0..known.component_count {
-      if is_kept(known, i) { m * count_of(a, i) == n * count_of(b, i) }
-    }
+  (any i in 0..known.component_count { kept(known, a, i) != 0 })
+    and every i in 0..known.component_count { m * kept(known, a, i) == n * kept(known, b, i) }
 }
 
-// Returns none if the two differ in more than water and their positive ions.
+// Returns none if the two differ in more than water and the positive ions that stand alone.
 pub fn Swap.new(known: Constants, ingredient: Substance, stand_in: Substance) -> Swap? {
   claim if result is some(swap) {
     identical(swap.ingredient, ingredient)
@@ -56,10 +56,14 @@ pub fn Swap.new(known: Constants, ingredient: Substance, stand_in: Substance) ->
   Swap { ingredient, stand_in, moles_out, moles_in }
 }
 
-// A substance's count of each component, with 0 for the positive ions other than H+.
+// A substance's count of each component. Those of the positive ions other than H+ are only what's
+// inside its complexes.
 fn kept_counts(known: Constants, substance: Substance) -> List<Int> {
   List.filled_by(known.component_count, i => {
-    if i == proton or known.species[i].charge <= 0 { substance.formula.counts[i] } else { 0 }
+    count = substance.formula.counts[i]
+    ion = known.species[i]
+    if i == proton or ion.charge <= 0 { return count }
+    count - substance.products.sum(term => if term.name == ion.name { term.count } else { 0 })
   })
 }
 
@@ -71,15 +75,13 @@ pub fn Swap.replacement(self, weight: Integer) -> Fraction {
   )
 }
 
-// What goes in has just as much as what came out, of every component but the positive ions. Each
-// side is count * weight / molar mass, with the divisors moved across.
+// What goes in has just as much as what came out, of all but the positive ions that stand alone.
+// Each side is count * weight / molar mass, with the divisors moved across.
 pub proof fn nothing_else_changes(known: Constants, a: Substance, b: Substance, weight: Integer) {
   claim if Swap(known, a, b) is some(swap) and swap.replacement(weight) returns added {
     every i in 0..known.component_count {
-      if is_kept(known, i) {
-        count_of(b, i) * added.top.value() * exact(a.molar_mass).value()
-          == count_of(a, i) * weight.value() * added.bottom.value() * exact(b.molar_mass).value()
-      }
+      kept(known, b, i) * added.top.value() * exact(a.molar_mass).value()
+        == kept(known, a, i) * weight.value() * added.bottom.value() * exact(b.molar_mass).value()
     }
   }
 }
