@@ -1096,3 +1096,102 @@ test "sodium gives way to potassium beside a complex, and though it can form one
     expect run_shelf(toner_table, shelf, "--cold 0") == CommandResult { exit_code: 1, stdout }
   })
 }
+
+const sulfate_table = """
+  temperatures: 0 10 20 30
+  max concentration: 10
+  max ionic strength: 8
+  activity: debye-huckel
+  components: Na+ K+ Li+ CO3-2 SO4-2 Br-
+  acid: H2O = H+ + OH- | 14.94 14.53 14.17 13.83
+  acid: HCO3- = H+ + CO3-2 | 10.63 10.49 10.38 10.29
+  solid: washing soda | 286.14 | 2 Na+ + CO3-2 + 10 H2O | 1.28 0.67 0.09 -0.56
+  chemical: sodium carbonate | 105.99 | 2 Na+ + CO3-2
+  solid: potassium carbonate hydrate | 330.46 | 4 K+ + 2 CO3-2 + 3 H2O | -2.44 -2.44 -2.44 -2.44
+  chemical: potassium carbonate | 138.21 | 2 K+ + CO3-2
+  solid: sodium sulfate decahydrate | 322.20 | 2 Na+ + SO4-2 + 10 H2O | 1.98 1.34 0.55 -0.20
+  solid: potassium bromide | 119.00 | K+ + Br- | -0.68 -0.75 -0.80 -0.84
+  chemical: sodium sulfate | 142.04 | 2 Na+ + SO4-2
+  chemical: potassium sulfate | 174.26 | 2 K+ + SO4-2
+  chemical: lithium carbonate | 73.89 | 2 Li+ + CO3-2
+  """
+
+test "the tries stop before a stand-in that the table has no solubility for" with scenarios {
+  shelf = """
+    recipe: Sulfate bath
+    sodium sulfate: 180 g
+    potassium bromide: 1 g
+    swap: sodium sulfate | potassium sulfate
+    water to make: 1 L
+    recipe: Trace of lithium
+    sodium carbonate: 200 g
+    lithium carbonate: 1 mg
+    swap: sodium carbonate | lithium carbonate
+    water to make: 1 L
+    recipe: Weak bath
+    sodium sulfate: 20 g
+    swap: sodium sulfate | potassium sulfate
+    water to make: 1 L
+    recipe: Carbonate first
+    sodium carbonate: 120 g
+    sodium sulfate: 5 g
+    swap: sodium carbonate | potassium carbonate
+    swap: sodium sulfate | potassium sulfate
+    water to make: 1 L
+    recipe: Sulfate first
+    sodium carbonate: 120 g
+    sodium sulfate: 5 g
+    swap: sodium sulfate | potassium sulfate
+    swap: sodium carbonate | potassium carbonate
+    water to make: 1 L
+    """
+  stdout = """
+    Sulfate bath (1000 mL)
+      At 5.0 °C: crystals
+        257.50 g of sodium sulfate decahydrate
+        pH 7.37, ionic strength 1.41 mol/L
+      Lowest clear storage temperature: 19.4 °C (below that, crystals of sodium sulfate decahydrate)
+      Dilution for 5.0 to 20.0 °C: add 1724 mL of water, to make 2724 mL
+      Swap for 5.0 to 20.0 °C: none found, and the table has no solubility for potassium sulfate
+
+    Trace of lithium (1000 mL)
+      At 5.0 °C: crystals
+        288.29 g of washing soda
+        pH 12.15, ionic strength 2.63 mol/L
+      Lowest clear storage temperature: 19.0 °C (below that, crystals of washing soda)
+      Dilution for 5.0 to 20.0 °C: add 1157 mL of water, to make 2157 mL
+      Swap for 5.0 to 20.0 °C: none found, and the table has no solubility for lithium carbonate
+      Note: the table has no solid that Li+ could form here.
+
+    Weak bath (1000 mL)
+      At 5.0 °C: clear
+        pH 7.37, ionic strength 0.42 mol/L
+      Lowest clear storage temperature: 0.0 °C (the table can't vouch for lower)
+      Dilution for 5.0 to 20.0 °C: none needed
+      Swap for 5.0 to 20.0 °C: none needed
+
+    Carbonate first (1000 mL)
+      At 5.0 °C: crystals
+        78.35 g of washing soda
+        pH 12.14, ionic strength 2.68 mol/L
+      Lowest clear storage temperature: 9.9 °C (below that, crystals of washing soda)
+      Dilution for 5.0 to 20.0 °C: add 319 mL of water, to make 1319 mL
+      Swap for 5.0 to 20.0 °C: 31% of sodium carbonate
+        sodium carbonate: 82.8 g
+        sodium sulfate: 5 g
+        potassium carbonate: 48.508 g
+        water to make: 1000 mL
+
+    Sulfate first (1000 mL)
+      At 5.0 °C: crystals
+        78.35 g of washing soda
+        pH 12.14, ionic strength 2.68 mol/L
+      Lowest clear storage temperature: 9.9 °C (below that, crystals of washing soda)
+      Dilution for 5.0 to 20.0 °C: add 319 mL of water, to make 1319 mL
+      Swap for 5.0 to 20.0 °C: none found, and the table has no solubility for potassium sulfate
+
+    """
+  with_tool(() => {
+    expect run_shelf(sulfate_table, shelf, "") == CommandResult { exit_code: 1, stdout }
+  })
+}
