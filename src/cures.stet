@@ -2,7 +2,7 @@
 //
 // The stand-in can bring out crystals of its own, so the tries that do may be a narrow band. The
 // search goes through them all for that reason, and doesn't bisect.
-import ./constants { Celsius, Constants }
+import ./constants { Celsius, Constants, Substance }
 import ./forecasts { Forecast }
 import ./recipes { Recipe }
 import ./storage { Span }
@@ -21,6 +21,21 @@ spec fn is_acceptable(known: Constants, mixed: Recipe, span: Span, own_note: [Te
 
   storage.stays_clear(known, mixed, mixed.volume, span)
     and every name in noted(known, mixed, span.low) { own_note.has(name) }
+}
+
+// Whether some moles of a solid dissolve into just what some moles of this substance do.
+spec fn has_solubility(known: Constants, substance: Substance) -> Bool {
+  any solid in known.solids {
+    any m: Int, n: Int {
+      m > 0 and n > 0 and dissolve_alike(known, m, solid, n, substance)
+    }
+  }
+}
+
+spec fn dissolve_alike(known: Constants, m: Int, a: Substance, n: Int, b: Substance) -> Bool {
+  every i in 0..known.component_count {
+    m * (a.formula.counts.get(i) else 0) == n * (b.formula.counts.get(i) else 0)
+  }
 }
 
 spec fn would_do(known: Constants, recipe: Recipe, span: Span, number: Int) -> Bool {
@@ -42,6 +57,13 @@ pub fn find(known: Constants, recipe: Recipe, span: Span) -> Cure {
       identical(Trial(recipe, number), some(trial))
         and would_do(known, recipe, span, number)
         and every earlier in 1..number { not would_do(known, recipe, span, earlier) }
+    }
+  }
+
+  // It never brings in a stand-in that the table has no solubility for.
+  claim if result is :found(trial) {
+    every at, swap in recipe.swaps {
+      if at < trial.shares.size { has_solubility(known, swap.stand_in) }
     }
   }
 

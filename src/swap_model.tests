@@ -143,11 +143,24 @@ fn Bath.swapped(self, percents: [Int]) -> Bath {
   Bath { ..self, micrograms: micrograms.filter(((_, weight)) => weight > 0) }
 }
 
+// Whether some solid has each ion as the same share of all its ions.
+fn Bath.has_solubility(self, stand_in: Salt) -> Bool {
+  @salts.any(salt => {
+    salt.pks is not none and [0, 1, 2, 3, 4].all(ion => {
+      salt.counts[ion] * stand_in.counts.sum() == stand_in.counts[ion] * salt.counts.sum()
+    })
+  })
+}
+
 // The line's ending, and the recipe that follows it.
 pub fn Bath.advice(self) -> (Text, Text) {
   if @is_clear() { return ("none needed", "") }
   var percents = List<Int>(), used = ""
-  for at, (from, _) in @swaps {
+  for at, (from, to) in @swaps {
+    if not @has_solubility(@salts[to]) {
+      return ("none found, and the table has no solubility for Salt {to}", "")
+    }
+
     percents.push(0)
     for percent in 1..=100 {
       percents[at] = percent
