@@ -31,7 +31,8 @@
     without `--marks`.
 15. Without `--marks`, or with `--marks 1`, no water is rounded. The option changes nothing but a
     dilution line that gives an amount without it.
-16. A swap never changes a metal that's written inside a complex.
+16. A swap never changes a metal that's written inside a complex, and never advises a stand-in that the
+    table has no solubility for.
 
 ## Other rules
 - A table's concentration range is its two upper limits. There's no lower limit.
@@ -63,6 +64,7 @@
 - A swap's weights are worked out exactly, and rounded once, so a true half of a mg always goes up.
   A molar mass is taken as it's written, if it has up to 15 significant digits.
 - An ingredient that weighs 0 g can be swapped. Its swap takes its turn, and is listed like any other.
+  So it too stops the tries if its stand-in has no solubility.
 - Swaps are tried for a recipe that's uncertain too, so long as the table covers the night and the room.
   If it can't be solved at night, it has no note, so a try with any note is passed over.
 - A try is passed over if it has a weight that a recipe couldn't give in g, which is one of over

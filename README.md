@@ -91,9 +91,14 @@ The tries replace 1%, 2% and so on up to 100% of the first swap's ingredient, an
 likewise with the next. Each name's weight is added up and rounded to the nearest mg, halves up. The
 advice is the first try that's clear at those weights, at every tenth of a degree from the night up to
 the room. A try is passed over if its report's note would name a component that your recipe's doesn't,
-since the table can't judge it. Otherwise the line ends with:
+since the table can't judge it.
+
+The tries stop before the first swap whose stand-in has no solubility. It has one if some solid in the
+table dissolves into just the same components, H+ included, in the same proportions, water aside. So
+potassium carbonate has its hydrate's. If no try is advised, the line ends with the first of these to apply:
 - `none needed`, if the recipe already stays clear;
 - `uncertain, since the table doesn't cover all of that`, if the night or the room is beyond the table;
+- `none found, and the table has no solubility for` that stand-in, if the tries stopped there;
 - `none found`, if no try will do.
 
 ## The table
@@ -138,8 +143,8 @@ figures for it are labeled as a rough estimate.
 ## What it leaves out
 - "Clear" means that none of the table's solids forms. It knows no other salts, and no ice. There's a
   note if a component is in no solid at all, but none if just one pair of ions is missing while each
-  has another salt, as potassium thiosulfate is from the example. So before you trust a swap, check
-  that the table has the salts that the stand-in could form.
+  has another salt, as potassium thiosulfate is from the example. A stand-in needs a solubility of its
+  own, but before you trust a swap, check that the table has the other salts that it could form.
 - The answers are for equilibrium in a closed bottle, and have no safety margin. A real one may stay
   supersaturated for a while, or oxidize.
 - The water that's advised is only checked at that volume. More can break up a complex or shift the
@@ -182,10 +187,12 @@ is "clear" at every tenth of a degree from the cold night up to the room.
   No accepted recipe swaps an ingredient twice, or has a name that's both swapped and a stand-in. That a
   good swap's line is accepted, and one for a missing ingredient isn't, is only tested.
 - **The swap that's advised.** The new recipe has your volume, and stays clear at its rounded weights.
-  Its note names no component that your recipe's doesn't, and no earlier try would have done. The search
-  only finds none if no try would do. None is needed just when your recipe stays clear, and the answer is
-  uncertain just when the night or the room is beyond the table. Which components a note names, the
-  wording of the swap's lines, and that the printed recipe reads back and exits with 0, are only tested.
+  Its note names no component that your recipe's doesn't, and no earlier try would have done. The
+  stand-in of each swap that it uses has a solubility in the table. The search only finds none if no try
+  would do before the first stand-in that has no solubility, and it then names that one, if there is one.
+  None is needed just when your recipe stays clear, and the answer is uncertain just when the night or the
+  room is beyond the table. Which components a note names, the wording of the swap's lines, and that the
+  printed recipe reads back and exits with 0, are only tested.
 - **A swap's weights.** Before it's rounded, a stand-in's weight supplies exactly the H+, negative ions,
   molecules and metals in complexes that were taken out. Adding two weights is exact, and rounding is to
   the nearest, halves up. But that the printed weights are rightly worked out from those steps and the

@@ -6,9 +6,15 @@ import ./constants { Celsius, Constants, Substance }
 import ./forecasts { Forecast }
 import ./recipes { Recipe }
 import ./storage { Span }
+import ./swaps
 import ./trials { Trial }
 
-pub type Cure = none_needed | beyond_table | found(Trial) | none_found
+pub type Cure =
+  | none_needed
+  | beyond_table
+  | found(Trial)
+  | no_solubility(Text)  // The stand-in that the tries stopped before.
+  | none_found
 
 // The components that the note in a recipe's report names.
 fn noted(known: Constants, recipe: Recipe, night: Celsius) -> List<Text> {
@@ -26,16 +32,16 @@ spec fn is_acceptable(known: Constants, mixed: Recipe, span: Span, own_note: [Te
 // Whether some moles of a solid dissolve into just what some moles of this substance do.
 spec fn has_solubility(known: Constants, substance: Substance) -> Bool {
   any solid in known.solids {
-    any m: Int, n: Int {
-      m > 0 and n > 0 and dissolve_alike(known, m, solid, n, substance)
-    }
+    swaps.are_in_proportion(solid.formula.counts, substance.formula.counts)
   }
 }
 
-spec fn dissolve_alike(known: Constants, m: Int, a: Substance, n: Int, b: Substance) -> Bool {
-  every i in 0..known.component_count {
-    m * (a.formula.counts.get(i) else 0) == n * (b.formula.counts.get(i) else 0)
-  }
+fn is_solubility_listed(known: Constants, substance: Substance) -> Bool {
+  claim result == has_solubility(known, substance)
+
+  known.solids.any(
+    solid => swaps.proportion(solid.formula.counts, substance.formula.counts) is not none
+  )
 }
 
 spec fn would_do(known: Constants, recipe: Recipe, span: Span, number: Int) -> Bool {
@@ -67,8 +73,21 @@ pub fn find(known: Constants, recipe: Recipe, span: Span) -> Cure {
     }
   }
 
+  // The first such stand-in is named just when no try before its swap would do.
+  claim if result is :no_solubility(name) {
+    any at, swap in recipe.swaps {
+      swap.stand_in.name == name
+        and not has_solubility(known, swap.stand_in)
+        and (every earlier in recipe.swaps[..at] { has_solubility(known, earlier.stand_in) })
+        and every number in 1..100 * at + 1 { not would_do(known, recipe, span, number) }
+    }
+  }
+
   claim if result is :none_found {
-    every number in 1..100 * recipe.swaps.size + 1 { not would_do(known, recipe, span, number) }
+    (every swap in recipe.swaps { has_solubility(known, swap.stand_in) })
+      and every number in 1..100 * recipe.swaps.size + 1 {
+        not would_do(known, recipe, span, number)
+      }
   }
 
   var suspect = storage.first_trouble(known, recipe, recipe.volume, span) else {
@@ -79,7 +98,9 @@ pub fn find(known: Constants, recipe: Recipe, span: Span) -> Cure {
 
   if span.low < known.coldest() or span.high > known.warmest() { return :beyond_table }
   own_note = noted(known, recipe, span.low)
-  for number in 1..trials.count(recipe) + 1 {
+  usable = recipe.swaps.find_where(swap => not is_solubility_listed(known, swap.stand_in))
+    else recipe.swaps.size
+  for number in 1..100 * usable + 1 {
     invariant every earlier in 1..number { not would_do(known, recipe, span, earlier) }
 
     trial = Trial(recipe, number) else continue
@@ -87,7 +108,11 @@ pub fn find(known: Constants, recipe: Recipe, span: Span) -> Cure {
       spoiled_at(known, trial.recipe(known), span, suspect, own_note) else return :found(trial)
   }
 
-  :none_found
+  if recipe.swaps.get(usable) is some(swap) {
+    :no_solubility(swap.stand_in.name)
+  } else {
+    :none_found
+  }
 }
 
 // Returns none if this try would do, and otherwise the temperature at which to begin on the next.

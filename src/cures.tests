@@ -22,6 +22,7 @@ fn cure_text(lines: Str, recipe: Str, low: Celsius = 0, high: Celsius = 20) -> T
     :none_needed => "none needed"
     :beyond_table => "beyond the table"
     :found(trial) => trial.shares.map(share => "{share.percent}% {share.name}").join(", ")
+    :no_solubility(name) => "no solubility for {name}"
     :none_found => "none found"
   }
 }
@@ -57,10 +58,39 @@ test "no swap is needed for a clear recipe, and none is advised beyond the table
   expect cure_text(table, brine, -0.1, 20) == "beyond the table"
 }
 
-test "a stand-in that has no solid is passed over, unless the recipe's note names it already" {
+test "a stand-in that has no solid isn't tried, even if the recipe's note names it already" {
   recipe = "sodium: 100 g, swap: sodium | lithium"
-  expect cure_text(salts("0.5 0 -1"), recipe) == "none found"
-  expect cure_text(salts("0.5 0 -1"), "{recipe}, lithium: 1 mg") == "69% sodium"
+  expect cure_text(salts("0.5 0 -1"), recipe) == "no solubility for lithium"
+  expect cure_text(salts("0.5 0 -1"), "{recipe}, lithium: 1 mg") == "no solubility for lithium"
+}
+
+test "a stand-in's solubility is that of any solid with just its components, in proportion" {
+  (products, is_alike) = each(
+    ("Li+ + Cl-", true),
+    ("3 Li+ + 3 Cl- + 2 H2O", true),
+    ("LiCl", true),
+    ("Li+ + Br-", false),
+    ("Li+ + Na+ + 2 Cl-", false),
+    ("Li+ + H+ + 2 Cl-", false),
+    ("2 Li+ + OH- + Cl-", false),
+  )
+  table = """
+    {salts("0.5 0 -1")}
+    complex: LiCl = Li+ + Cl- | -9 -9 -9
+    solid: other | 100 | {products} | -2 -2 -2
+    """
+  expect cure_text(table, "sodium: 100 g, swap: sodium | lithium")
+    == if is_alike { "69% sodium" } else { "no solubility for lithium" }
+}
+
+test "the tries go right up to the first stand-in with no solubility, and that one is named" {
+  later = "lithium: 0 g, swap: lithium | magnesium"
+  expect cure_text(salts("3 3 3"), "{brine}, {later}") == "100% sodium"
+  expect cure_text(salts("3 3 3", "3 3 3"), "{brine}, {later}") == "no solubility for magnesium"
+  expect cure_text(salts("3 3 3"), "{later}, {brine}") == "no solubility for magnesium"
+
+  both = "sodium: 100 g, potassium: 1 g, swap: sodium | lithium, swap: potassium | magnesium"
+  expect cure_text(salts("3 3 3"), both) == "no solubility for lithium"
 }
 
 test "a try is passed over if it takes away the ion that another's only solid needs" {

@@ -722,7 +722,7 @@ test "no swap is advised that the table can't judge" with scenarios {
         pH 12.17, ionic strength 2.49 mol/L
       Lowest clear storage temperature: 19.0 °C (below that, crystals of washing soda)
       Dilution for 4.0 to 20.0 °C: add 1286 mL of water, to make 2286 mL
-      Swap for 4.0 to 20.0 °C: none found
+      Swap for 4.0 to 20.0 °C: none found, and the table has no solubility for lithium carbonate
 
     Beyond the table (1000 mL)
       At 4.0 °C: crystals

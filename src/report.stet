@@ -69,6 +69,7 @@ fn swap_text(cure: Cure, span: Span) -> Text {
     :none_needed => "none needed\n"
     :beyond_table => "{not_covered}\n"
     :found(trial) => trial_text(trial)
+    :no_solubility(name) => "none found, and the table has no solubility for {name}\n"
     :none_found => "none found\n"
   }
 }

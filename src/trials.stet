@@ -16,7 +16,7 @@ pub data Share { name: Text, percent: Int }
 // The grams are a whole number of mg.
 pub data Weighing { substance: Substance, grams: Quantity }
 
-pub fn count(recipe: Recipe) -> Int { 100 * recipe.swaps.size }
+fn count(recipe: Recipe) -> Int { 100 * recipe.swaps.size }
 
 // Returns none if a weight is more than a recipe can give in g, since it couldn't be read back.
 pub fn Trial.new(recipe: Recipe, number: Int) -> Trial? {
