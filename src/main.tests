@@ -1195,3 +1195,67 @@ test "the tries stop before a stand-in that the table has no solubility for" wit
     expect run_shelf(sulfate_table, shelf, "") == CommandResult { exit_code: 1, stdout }
   })
 }
+
+const bromide_table = """
+  temperatures: 0 10 20 30
+  max concentration: 10
+  max ionic strength: 8
+  activity: debye-huckel
+  components: Na+ CO3-2 Br-
+  acid: H2O = H+ + OH- | 14.94 14.53 14.17 13.83
+  acid: HCO3- = H+ + CO3-2 | 10.63 10.49 10.38 10.29
+  solid: washing soda | 286.14 | 2 Na+ + CO3-2 + 10 H2O | 1.28 0.67 0.09 -0.56
+  chemical: sodium carbonate | 105.99 | 2 Na+ + CO3-2
+  solid: sodium bromide dihydrate | 138.92 | Na+ + Br- + 2 H2O | -1.09 -1.13 -1.16 -1.20
+  """
+
+test "a recipe that's exactly at the concentration limit is covered" with scenarios {
+  shelf = """
+    recipe: At the limit
+    sodium bromide dihydrate: 694.6 g
+    water to make: 1 L
+    recipe: Just over
+    sodium bromide dihydrate: 694.601 g
+    water to make: 1 L
+    recipe: At the limit once diluted
+    sodium bromide dihydrate: 694.6 g
+    water to make: 991 mL
+    recipe: Soda at the limit
+    sodium carbonate: 1059.9 g
+    water to make: 3 L
+    """
+  stdout = """
+    At the limit (1000 mL)
+      At 5.0 °C: clear
+        pH 7.37, ionic strength 5.00 mol/L
+      Lowest clear storage temperature: 0.0 °C (the table can't vouch for lower)
+      Dilution for 5.0 to 20.0 °C: none needed
+
+    Just over (1000 mL)
+      At 5.0 °C: uncertain
+        The concentration is 10.00 mol/L, over the table's limit of 10.
+        A rough estimate, at 5.0 °C:
+          pH 7.37, ionic strength 5.00 mol/L
+      Lowest clear storage temperature: none that the table can vouch for
+      Dilution for 5.0 to 20.0 °C: add 10 mL of water, to make 1010 mL
+
+    At the limit once diluted (991 mL)
+      At 5.0 °C: uncertain
+        The concentration is 10.09 mol/L, over the table's limit of 10.
+        A rough estimate, at 5.0 °C:
+          pH 7.37, ionic strength 5.05 mol/L
+      Lowest clear storage temperature: none that the table can vouch for
+      Dilution for 5.0 to 20.0 °C: add 9 mL of water, to make 1000 mL
+
+    Soda at the limit (3000 mL)
+      At 5.0 °C: crystals
+        2106.44 g of washing soda
+        pH 12.15, ionic strength 2.63 mol/L
+      Lowest clear storage temperature: none that the table can vouch for
+      Dilution for 5.0 to 20.0 °C: add 8474 mL of water, to make 11474 mL
+
+    """
+  with_tool(() => {
+    expect run_shelf(bromide_table, shelf, "") == CommandResult { exit_code: 1, stdout }
+  })
+}
