@@ -105,6 +105,18 @@ test "a recipe that's beyond the table's concentration can be swapped into its r
   expect cure_text(table, "sodium: 510 g, swap: sodium | magnesium") == "8% sodium"
 }
 
+// With 80% swapped, 6.25 mol of the sodium salt become 1.25 mol of it and 2.5 mol of the other.
+test "a try that's exactly at the concentration limit will do" (extra: u8) {
+  table = """
+    {salts("-2 -2 -2")}
+    chemical: damp sodium | {10_000 + 4 * Int(extra)}e-2 | Na+ + Cl-
+    complex: MgCl2 = Mg+2 + 2 Cl- | 3 3 3
+    solid: bitter | {20_000 + 2 * Int(extra)}e-2 | Mg+2 + 2 Cl- | -3 -3 -3
+    """
+  recipe = "damp sodium: {625_000 + 250 * Int(extra)} mg, swap: damp sodium | bitter"
+  expect cure_text(table, recipe, 20, 20) == "80% damp sodium"
+}
+
 test "a swap of nothing still takes its turn" {
   recipe = "lithium: 0 g, swap: lithium | potassium, {brine}"
   expect cure_text(salts("0.5 0 -1"), recipe) == "100% lithium, 69% sodium"

@@ -2,6 +2,7 @@ import random
 import ./constants_file
 import ./entries
 import ./reactions { Term }
+import ./recipes { Quantity }
 import ./samples
 
 fn forecast(lines: Str, temperature: Celsius, millilitres: Int = 1000) -> Forecast {
@@ -75,6 +76,53 @@ test "too high an ionic strength is uncertain, though the concentration is cover
 
 test "a recipe beyond the table is uncertain even if the liquid that's left is within it" {
   expect forecast("sylvite: 600 g", 20).doubts == [:too_concentrated(12.0)]
+}
+
+fn is_called_over(table: Str, lines: Str, millilitres: Int) -> Bool {
+  known = constants_file.parse(table)
+  doubts = Forecast(known, samples.recipe(known, lines), millilitres, 20).doubts
+  doubts.any(doubt => doubt is :too_concentrated(_))
+}
+
+fn with_limit(limit: Str, lines: Str) -> Text {
+  samples.table_text.replace("concentration: 10", "concentration: {limit}") + lines
+}
+
+// Each chemical is weighed to give a whole number of mmol/L, and the limit is what those come to.
+test "a recipe is over the limit just when it really is, at any volume" (seed: u64) {
+  var rng = random.new(seed), chemicals = "", lines = "", limit = 0
+  millilitres = rng.between(1, 10.pow(rng.between(1, 6)))
+  kinds: List<(Str, Int)> = [
+    ("HAc", 1),
+    ("Na+ + OH-", 1),
+    ("K+ + Cl- + H2O", 2),
+    ("2 K+ + CO3-2", 3),
+  ]
+  for number in 0..rng.between(1, 5) {
+    (products, components) = kinds[rng.below(kinds.size)]
+    milligrams_per_mole = rng.between(1000, 500_000)
+    millimolar = rng.between(1, 2000)
+    nanograms = milligrams_per_mole * millimolar * millilitres
+    chemicals += "\nchemical: salt {number} | {milligrams_per_mole}e-3 | {products}"
+    lines += "salt {number}: {Quantity.units(nanograms)} mg,"
+    limit += components * millimolar
+  }
+
+  table = with_limit("{limit / 1000}.{(limit % 1000).zero_pad(3)}", chemicals)
+  expect not is_called_over(table, lines, millilitres)
+  expect is_called_over(table, "{lines} salt 0: 0.000001 mg", millilitres)
+}
+
+test "every digit of a limit and a molar mass counts, however they're written" {
+  (limit, molar_mass, is_over) = each(
+    ("+1.E1", ".1e+3", false),
+    ("9.99999999999999999999", "100", true),
+    ("10", "99.99999999999999999999", true),
+    ("9.99999999999999999999", "100.0000000000000000002", false),
+  )
+  table = with_limit(limit, "\nchemical: syrup | {molar_mass} | HAc")
+  expect is_called_over(table, each("syrup: 1 kg", "syrup: 999.9 g, syrup: 100 mg"), 1000)
+    == is_over
 }
 
 test "a component that the table has no solid for is pointed out" {
