@@ -1,5 +1,6 @@
 // A table of acid and solubility constants, with each substance written in terms of its components.
 import ./entries
+import ./fractions { Fraction }
 import ./reactions { Charge, Term }
 
 pub type Celsius = Decimal(1)
@@ -25,6 +26,7 @@ pub data Species { name: Text, charge: Charge, formula: Formula }
 pub data Substance {
   name: Text,
   molar_mass: MolarMass,
+  exact_mass: Fraction,  // The same, before it was rounded to a float.
   products: List<Term>,  // What it dissolves into, as the table writes it.
   formula: Formula,
 }

@@ -4,6 +4,7 @@ import ./constants {
   proton,
 }
 import ./entries { Entry, Mistake }
+import ./fractions { Fraction }
 import ./reactions { Reaction, Term }
 import ./recipes
 
@@ -205,7 +206,9 @@ fn read_substance(
   }
 
   if known.substance(name) is not none { fail entry.mistake("\"{name}\" is listed twice") }
-  if mass.to_float() is not some(number) or MolarMass.of(number) is not some(molar_mass) {
+  if mass.to_float() is not some(number)
+      or MolarMass.of(number) is not some(molar_mass)
+      or Fraction.read(mass) is not some(exact_mass) {
     fail entry.mistake("\"{mass}\" isn't a molar mass from 1 to 100000 g/mol")
   }
 
@@ -218,7 +221,7 @@ fn read_substance(
     fail entry.mistake("\"{name}\" holds none of the components")
   }
 
-  Substance { name, molar_mass, products: reaction.right, formula }
+  Substance { name, molar_mass, exact_mass, products: reaction.right, formula }
 }
 
 fn read_pks(known: Constants, entry: Entry, text: Str) -> List<F64> {

@@ -10,6 +10,19 @@ pub fn Fraction.new(take top: Integer, take bottom: Integer = Integer.from_int(1
   Fraction { top, bottom }
 }
 
+// Reads every digit of a number such as "105.99" or "1.5e-3". Check its range as a float first,
+// since a huge exponent would fill the memory.
+pub fn Fraction.read(text: Str) -> Fraction? {
+  lower = text.lower_ascii()
+  (mantissa, power) = lower.cut('e')
+  (whole, after_point) = mantissa.cut('.')
+  decimals = after_point else ""
+  digits = try Integer.parse_decimal(whole + decimals, max_digits: text.size)
+  exponent = (try (power else "0").to_int()) - decimals.size
+  scale = Integer.from_int(10).pow(exponent.abs())
+  if exponent < 0 { Fraction(digits, scale) } else { Fraction(digits.mul(scale)) }
+}
+
 pub fn Fraction.plus(self, other: Fraction) -> Fraction {
   claim result.top.value() * @bottom.value() * other.bottom.value()
     == (@top.value() * other.bottom.value() + other.top.value() * @bottom.value())

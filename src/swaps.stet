@@ -1,6 +1,6 @@
 // Which chemicals can stand in for each other, and how much of one replaces the other.
 import big { Integer }
-import ./constants { Constants, MolarMass, Substance, proton }
+import ./constants { Constants, Substance, proton }
 import ./fractions { Fraction }
 
 pub type Swap {
@@ -92,8 +92,8 @@ fn kept_counts(known: Constants, substance: Substance) -> List<Int> {
 // The weight of the stand-in that replaces this weight of the ingredient, in the same unit.
 pub fn Swap.replacement(self, weight: Integer) -> Fraction {
   Fraction(
-    weight.mul(exact(@stand_in.molar_mass)).mul_int(@moles_in),
-    exact(@ingredient.molar_mass).mul_int(@moles_out),
+    weight.mul(scaled_mass(@stand_in, @ingredient)).mul_int(@moles_in),
+    scaled_mass(@ingredient, @stand_in).mul_int(@moles_out),
   )
 }
 
@@ -102,14 +102,13 @@ pub fn Swap.replacement(self, weight: Integer) -> Fraction {
 pub proof fn nothing_else_changes(known: Constants, a: Substance, b: Substance, weight: Integer) {
   claim if Swap(known, a, b) is some(swap) and swap.replacement(weight) returns added {
     every i in 0..known.component_count {
-      kept(known, b, i) * added.top.value() * exact(a.molar_mass).value()
-        == kept(known, a, i) * weight.value() * added.bottom.value() * exact(b.molar_mass).value()
+      kept(known, b, i) * added.top.value() * scaled_mass(a, b).value()
+        == kept(known, a, i) * weight.value() * added.bottom.value() * scaled_mass(b, a).value()
     }
   }
 }
 
-// A molar mass as its decimals give it, times 10^16. That's whole, since it has at most 17 digits.
-fn exact(molar_mass: MolarMass) -> Integer {
-  (digits, exponent) = molar_mass.decimal_digits() else panic("a molar mass is finite")
-  Integer.from_int(10).pow(exponent + 16).mul_int(digits)
+// A substance's molar mass, in a unit that makes the other's a whole number too.
+fn scaled_mass(substance: Substance, other: Substance) -> Integer {
+  substance.exact_mass.top.mul(other.exact_mass.bottom)
 }

@@ -63,15 +63,6 @@ test "a pair that differs in H+, a negative ion or a molecule is refused, either
   expect swap_of(a, b) is none and swap_of(b, a) is none
 }
 
-fn exact_text(molar_mass: MolarMass) -> Text { exact(molar_mass).decimal() }
-
-test exact_text {
-  1.0                => "10000000000000000"
-  1.0000000000000002 => "10000000000000002"
-  105.99             => "1059900000000000000"
-  100_000.0          => "1000000000000000000000"
-}
-
 test "a mole's weight is replaced by that of the stand-in's share of a mole" {
   swap = swap_of("soda", "hydrate") else panic("both are carbonates")
   added = swap.replacement(Integer.from_int(10_599))
