@@ -33,6 +33,8 @@
     dilution line that gives an amount without it.
 16. A swap never changes a metal that's written inside a complex, and never advises a stand-in that the
     table has no solubility for.
+17. A recipe is called over the concentration limit just when it really is, in any batch size, and after
+    added water or a swap.
 
 ## Other rules
 - A table's concentration range is its two upper limits. There's no lower limit.
@@ -62,7 +64,7 @@
 - Ingredients' names ignore capitals and spacing, and one that's listed twice is added up. Species'
   names are exact. A volume is a whole number of mL, up to a million litres.
 - A swap's weights are worked out exactly, and rounded once, so a true half of a mg always goes up.
-  A molar mass is taken as it's written, if it has up to 15 significant digits.
+  There, and for the concentration limit, every digit of a molar mass counts.
 - An ingredient that weighs 0 g can be swapped. Its swap takes its turn, and is listed like any other.
   So it too stops the tries if its stand-in has no solubility.
 - Swaps are tried for a recipe that's uncertain too, so long as the table covers the night and the room.

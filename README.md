@@ -117,7 +117,7 @@ potassium carbonate has its hydrate's. If no try is advised, the line ends with 
 | Line | What it gives |
 |-|-|
 | `temperatures` | Two or more, rising, from -50 to 100 °C. Every pK list has a value for each. |
-| `max concentration` | The most that the table covers, as mol/L of all the components together. A mole of sodium carbonate counts as three. |
+| `max concentration` | The most that the table covers, as mol/L of all the components together. A mole of sodium carbonate counts as three. A recipe that's exactly at the limit, by the numbers as they're written, is covered. |
 | `max ionic strength` | The most that it covers in the liquid, in mol/L. |
 | `activity` | The model that the constants were fitted with: `ideal`, or `debye-huckel` for log γ = -A z² √I / (1 + 1.5 √I). |
 | `components` | The ions and molecules that all else is built from, apart from `H+` and `H2O`. |
@@ -166,8 +166,9 @@ is "clear" at every tenth of a degree from the cold night up to the room.
   clear. Every solid and species in the table that the recipe has the parts for is taken into account.
 - **The table's range.** A solution that's colder, warmer or more concentrated than the table, or over
   its ionic strength, is uncertain and never clear. Any other that's solved gets a definite verdict.
-  Working out the concentration and the strength is only tested, and a recipe that's exactly at the
-  concentration limit can be taken for over it.
+  It's called over the concentration limit just when its moles are more than the limit allows in its
+  volume, with no rounding. Adding up those moles from the weights, and working out the strength, are only
+  tested.
 - **The storage range.** The verdict is "clear" at every tenth of a degree in it, and it stops only at
   the table's end or at a temperature that isn't clear. It's the range around the room's temperature
   (or the nearest that the table covers), or else the next above, or else the next below. It's only

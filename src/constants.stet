@@ -38,9 +38,12 @@ pub type ActivityModel = ideal | debye_huckel
 // The position of H+ among the components.
 pub const proton = 0
 
+// In mol/L, both as it's written and as the nearest float.
+pub data Limit { exact: Fraction, rounded: F64 }
+
 pub data Constants {
   temperatures: Temperatures,
-  max_concentration: F64,  // The mol/L of all the components but H+ together.
+  max_concentration: Limit,  // The mol/L of all the components but H+ together.
   max_ionic_strength: F64,
   activity: ActivityModel,
   component_count: Size,

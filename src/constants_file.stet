@@ -1,7 +1,7 @@
 // Reads a table of constants. README.md describes the format.
 import ./constants {
-  ActivityModel, Celsius, Constants, Formula, Listed, MolarMass, Species, Substance, Temperatures,
-  proton,
+  ActivityModel, Celsius, Constants, Formula, Limit, Listed, MolarMass, Species, Substance,
+  Temperatures, proton,
 }
 import ./entries { Entry, Mistake }
 import ./fractions { Fraction }
@@ -76,7 +76,7 @@ fn read_settings(lines: [Entry]) -> Constants {
   Constants {
     temperatures,
     max_concentration: read_limit(setting(lines, "max concentration")),
-    max_ionic_strength: read_limit(setting(lines, "max ionic strength")),
+    max_ionic_strength: read_limit(setting(lines, "max ionic strength")).rounded,
     activity: read_activity(setting(lines, "activity")),
     component_count: species.size,
     species,
@@ -110,8 +110,13 @@ fn read_temperatures(entry: Entry) -> Temperatures {
   Temperatures.of(temperatures) else fail entry.mistake("a table needs at least two temperatures")
 }
 
-fn read_limit(entry: Entry) -> F64 {
-  if entry.value.to_float() is some(limit) and limit > 0.0 { return limit }
+fn read_limit(entry: Entry) -> Limit {
+  if entry.value.to_float() is some(rounded)
+      and rounded > 0.0
+      and Fraction.read(entry.value) is some(exact) {
+    return Limit { exact, rounded }
+  }
+
   fail entry.mistake("the limit has to be a number above 0, in mol/L")
 }
 

@@ -38,6 +38,13 @@ pub fn Forecast.verdict(self) -> Verdict {
   if contents.crystals.is_empty() { :clear } else { :crystals }
 }
 
+// Whether the mmol in each mL are more than the table's limit, with the divisors moved across.
+spec fn is_too_concentrated(known: Constants, recipe: Recipe, millilitres: Int) -> Bool {
+  limit = known.max_concentration.exact
+  recipe.millimoles.top.value() * limit.bottom.value()
+    > limit.top.value() * millilitres * recipe.millimoles.bottom.value()
+}
+
 pub spec fn is_beyond_table(
   known: Constants,
   recipe: Recipe,
@@ -46,7 +53,7 @@ pub spec fn is_beyond_table(
 ) -> Bool {
   known.temperatures.all(listed => temperature < listed)
     or known.temperatures.all(listed => temperature > listed)
-    or recipe.concentration(millilitres) > known.max_concentration
+    or is_too_concentrated(known, recipe, millilitres)
 }
 
 // Whether this crystal is the mixture's i-th solid, weighed for the whole bottle.
@@ -103,6 +110,10 @@ pub fn Forecast.new(
     result.verdict() == :uncertain
   }
 
+  // It's called over the concentration limit just when it is.
+  claim result.doubts.any(doubt => doubt is :too_concentrated(_))
+    == is_too_concentrated(known, recipe, millilitres)
+
   claim if result.verdict() != :uncertain {
     result.contents is some(found)
       and found.temperature == temperature
@@ -112,7 +123,7 @@ pub fn Forecast.new(
 
   // Any other solution that can be solved gets a definite answer.
   claim if known.coldest() <= temperature <= known.warmest()
-      and recipe.concentration(millilitres) <= known.max_concentration
+      and not is_too_concentrated(known, recipe, millilitres)
       and result.contents is some(found)
       and found.ionic_strength <= known.max_ionic_strength {
     result.verdict() != :uncertain
@@ -148,8 +159,9 @@ pub fn Forecast.new(
   var doubts = List<Doubt>()
   if temperature < known.coldest() { doubts.push(:too_cold) }
   if temperature > known.warmest() { doubts.push(:too_warm) }
-  concentration = recipe.concentration(millilitres)
-  if concentration > known.max_concentration { doubts.push(:too_concentrated(concentration)) }
+  if recipe.is_over(known.max_concentration.exact, millilitres) {
+    doubts.push(:too_concentrated(recipe.concentration(millilitres)))
+  }
 
   contents = contents_of(known, recipe, millilitres, known.nearest_covered(temperature))
   if contents is some(found) {

@@ -1,4 +1,5 @@
-// Exact fractions. With floats, a weight of just half a mg could be rounded either way.
+// Exact fractions. With floats, a weight of just half a mg could be rounded either way, and a
+// recipe that's just at a limit could seem to be over it.
 import big { Integer }
 
 pub type Fraction { pub readonly top: Integer, pub readonly bottom: Integer }

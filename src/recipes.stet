@@ -1,6 +1,8 @@
 // Reads recipes, and works out how much of each component they put in the bottle.
+import big { Integer }
 import ./constants { Constants, Substance, proton }
 import ./entries { Entry, Mistake }
+import ./fractions { Fraction }
 import ./swaps { Swap }
 
 pub type Millilitres = Int where 1 <= it <= 1_000_000_000
@@ -9,13 +11,14 @@ pub data Recipe {
   name: Text,
   volume: Millilitres,  // What it's made up to with water.
   moles: List<F64>,  // One for each of the table's components. That of H+ is negative in a base.
+  millimoles: Fraction,  // Of all the components but H+ together, exactly.
   portions: List<Portion>,  // As they're listed, so a name may come more than once.
   swaps: List<Swap>,
 }
 
 pub data Portion { substance: Substance, weight: Weight }
 
-// The solver works in floats, but a swap's weights are rounded from exact ones.
+// The solver works in floats, but a swap's weights and the concentration limit go by exact ones.
 pub data Weight { grams: F64, nanograms: i128 }
 
 pub fn Recipe.new(
@@ -32,7 +35,24 @@ pub fn Recipe.new(
     }
   }
 
-  Recipe { name, volume, moles, portions, swaps: listed }
+  Recipe { name, volume, moles, millimoles: millimoles_in(portions), portions, swaps: listed }
+}
+
+// Each term makes the fraction longer, so a name's weights are added up first.
+fn millimoles_in(portions: [Portion]) -> Fraction {
+  var total = Fraction(Integer.from_int(0))
+  for _, alike in portions.group_by(portion => portion.substance.name) {
+    Substance { exact_mass, formula, .. } = alike[0].substance
+    nanograms = Integer.from_i128(alike.sum(portion => portion.weight.nanograms))
+    total = total.plus(
+      Fraction(
+        nanograms.mul_int(formula.counts[proton + 1..].sum()).mul(exact_mass.bottom),
+        exact_mass.top.mul_int(1_000_000),
+      )
+    )
+  }
+
+  total
 }
 
 // All that's weighed out under this name.
@@ -50,8 +70,14 @@ pub fn Recipe.totals(self, millilitres: Int) -> List<F64> {
   @moles.map(moles => moles * 1000.0 / F64(millilitres))
 }
 
-// What a table's concentration limit is measured against. It doesn't depend on the solver, or on
-// which chemicals the components came in.
+// Whether all the components but H+ come to more than this many mol/L. That doesn't depend on the
+// solver, or on which chemicals they came in.
+pub fn Recipe.is_over(self, limit: Fraction, millilitres: Int) -> Bool {
+  allowed = limit.top.mul_int(millilitres).mul(@millimoles.bottom)
+  @millimoles.top.mul(limit.bottom).compare(allowed) > 0
+}
+
+// Those mol/L as a float, which is only good for showing.
 pub fn Recipe.concentration(self, millilitres: Int) -> F64 {
   @totals(millilitres)[proton + 1..].sum()
 }

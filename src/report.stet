@@ -138,7 +138,7 @@ fn doubt_text(known: Constants, doubt: Doubt) -> Text {
   match doubt {
     :too_cold => "The table goes no colder than {known.coldest()} °C."
     :too_warm => "The table goes no warmer than {known.warmest()} °C."
-    :too_concentrated(found) => over_limit("concentration", found, known.max_concentration)
+    :too_concentrated(found) => over_limit("concentration", found, known.max_concentration.rounded)
     :too_strong(found) => over_limit("ionic strength", found, known.max_ionic_strength)
     :unsolved => "No consistent mixture was found. Check the table's constants."
   }
