@@ -1259,3 +1259,45 @@ test "a recipe that's exactly at the concentration limit is covered" with scenar
     expect run_shelf(bromide_table, shelf, "") == CommandResult { exit_code: 1, stdout }
   })
 }
+
+const high_charge_table = """
+  # Made-up constants.
+  temperatures: 0 30
+  max concentration: 10
+  max ionic strength: 8
+  activity: debye-huckel
+  components: M+3 N+3 X-4
+  acid: H2O = H+ + OH- | 14 14
+  solid: salt | 1000 | 4 M+3 + 3 X-4 | 23.7 23.7
+  solid: pigment | 1000 | 4 N+3 + 3 X-4 | 28 28
+  """
+
+test "a salt of highly charged ions is clear if it can all dissolve" with scenarios {
+  shelf = """
+    recipe: Salt
+    salt: 50 g
+    water to make: 1 L
+    recipe: Pigment
+    pigment: 50 g
+    water to make: 1 L
+    """
+  stdout = """
+    Salt (1000 mL)
+      At 20.0 °C: clear
+        pH 7.00, ionic strength 2.10 mol/L
+      Lowest clear storage temperature: 0.0 °C (the table can't vouch for lower)
+      Dilution for 20.0 °C: none needed
+
+    Pigment (1000 mL)
+      At 20.0 °C: crystals
+        49.95 g of pigment
+        pH 7.00, ionic strength 0.00 mol/L
+      Lowest clear storage temperature: none that the table can vouch for
+      Dilution for 20.0 °C: add 967368 mL of water, to make 968368 mL
+
+    """
+  with_tool(() => {
+    expect run_shelf(high_charge_table, shelf, "--cold 20")
+      == CommandResult { exit_code: 1, stdout }
+  })
+}
