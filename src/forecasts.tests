@@ -147,6 +147,41 @@ test "one salt matches its formula" (grams: u8, degrees: u8) {
   expect found.crystals.sum(crystal => crystal.grams).is_near(max(F64(grams) - soluble, 0.0), 1e-6)
 }
 
+// The pK is set from README.md's activity formula, to leave the salt a little under or over its
+// solubility when it's all dissolved.
+test "a salt of any charges has no crystals just when it can all dissolve" (seed: u64) {
+  var rng = random.new(seed)
+  (plus, minus) = (rng.between(2, 9), rng.between(2, 9))
+  milligrams = rng.between(100, 10.pow(rng.between(3, 5)))
+  cations = F64(minus * milligrams) / 1e6
+  anions = F64(plus * milligrams) / 1e6
+  squares = F64(minus * plus * plus + plus * minus * minus)
+  strength = squares * F64(milligrams) / 2e6
+  log_product = F64(minus) * cations.log10()
+    + F64(plus) * anions.log10()
+    - 0.50584 * squares * strength.sqrt() / (1.0 + 1.5 * strength.sqrt())
+  log_saturation = F64(rng.between(-20, 9)) / 10.0 + 0.05
+  pk = log_saturation - log_product
+  if pk > 200.0 { return }  // A table can't hold it.
+
+  known = constants_file.parse("""
+    temperatures: 0 30
+    max concentration: 10
+    max ionic strength: 8
+    activity: debye-huckel
+    components: M+{plus} X-{minus}
+    acid: H2O = H+ + OH- | 14 14
+    solid: salt | 1000 | {minus} M+{plus} + {plus} X-{minus} | {pk} {pk}
+    """)
+  bottle = Forecast(known, samples.recipe(known, "salt: {milligrams} mg"), 1000, 20)
+  found = bottle.contents else panic("unsolved")
+  expect found.crystals.is_empty() == (log_saturation < 0.0)
+  if log_saturation < 0.0 {
+    expect found.ionic_strength.is_near(strength, 1e-6)
+    expect bottle.verdict() == if strength < 8.0 { :clear } else { :uncertain }
+  }
+}
+
 const example_table: Str = embed "../examples/constants.txt"
 
 // All that the example lacks: frost, uneven steps, high charges and counts, negative pKs, and new
