@@ -140,6 +140,10 @@ pK is -log₁₀ K for the reaction as it's written, in mol/L. Between two tempe
 linear in 1/T. Beyond the table's temperatures or either limit, a solution is *uncertain*, and any
 figures for it are labeled as a rough estimate.
 
+If a bottle with everything dissolved has no solid past saturation, that's the mixture that's reported,
+subject to the table's range as usual. With highly charged ions, another mixture can be consistent too,
+and have crystals. The report doesn't mention it.
+
 ## What it leaves out
 - "Clear" means that none of the table's solids forms. It knows no other salts, and no ice. There's a
   note if a component is in no solid at all, but none if just one pair of ions is missing while each
@@ -219,7 +223,8 @@ check holds each solid to that limit. Its other parts are only tested.
 
 **Only tested:** that the solver finds an answer, and that it's the right one for the table, which every
 verdict above rests on. That includes turning reactions into formulas, interpolating the constants, the
-activity model, and turning a recipe's weights and any added water into concentrations. The tests use
+activity model, turning a recipe's weights and any added water into concentrations, and choosing the
+mixture with everything dissolved. The tests use
 cases worked out separately, random tables of competing salts, and random recipes that are checked
 against two tables' reactions as they're written, from -30 to 100 °C. The rounding of figures, the
 report's other words, `--details`, that `--marks` changes nothing but the water, the rest of the rules for

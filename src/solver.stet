@@ -10,7 +10,10 @@
 //
 // All of that is at one ionic strength, which starts at 0. Each time that the search settles, it
 // takes the strength that it found and settles again. A higher strength never lowers the one that's
-// found, so this climbs to the answer without swinging around it.
+// found, so this climbs to an answer without swinging around it.
+//
+// There may be another. Highly charged ions weaken each other so much that a salt which barely
+// dissolves in a weak liquid can all dissolve in a strong one. That answer is preferred.
 import ./constants { proton }
 import ./linear { Matrix }
 import ./mixtures { Member, Mixture, State, ln_10 }
@@ -21,16 +24,33 @@ const max_steps = 5000
 // A step is too small to take if it would change no concentration by more than this share.
 const precision = 1e-11
 
+// At this ionic strength, the activity coefficients are about as low as they ever get.
+const high_strength = 1e6
+
 // Returns none if the numbers are beyond what floats can settle.
 pub fn solve(mixture: Mixture) -> State? {
   claim if result is some(state) { mixture.is_consistent(state) }
 
-  state = try search(mixture)
+  found = checked(mixture, search(mixture, 0.0))
+  if found is some(state) and state.solid_amounts.all(amount => amount == 0.0) { return found }
+  checked(mixture, all_dissolved(mixture)) else found
+}
+
+fn checked(mixture: Mixture, take proposed: State?) -> State? {
+  state = try proposed
   if mixture.is_consistent(state) { state } else { none }
 }
 
-fn search(mixture: Mixture) -> State? {
-  var state = first_guess(mixture), present = List<Int>()
+// The state with everything dissolved, or none if that leaves a solid past saturation. A complex
+// can hold the strength down as a solid does, so this comes down to it from above.
+fn all_dissolved(mixture: Mixture) -> State? {
+  state = try search(Mixture { ..mixture, solids: [] }, high_strength)
+  if mixture.solids.any(solid => solid.ln_activity(state) > 0.0) { return none }
+  State { ..state, solid_amounts: List.filled(mixture.solids.size, 0.0) }
+}
+
+fn search(mixture: Mixture, ionic_strength: F64) -> State? {
+  var state = State { ..first_guess(mixture), ionic_strength }, present = List<Int>()
   var by_amount = List.filled_by(mixture.species.size, i => i)
   for _ in 0..max_steps {
     step = newton_step(mixture, state, present, edit by_amount)

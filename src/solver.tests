@@ -242,3 +242,14 @@ test "a salt that's weighed out to exactly its solubility is settled" {
     """
   expect solved_at_zero(table, "salt: 1 g").solid_amounts == [0.0, 0.0, 0.0]
 }
+
+// With no solid, a weak liquid that's nearly all complex is consistent too, but it's past
+// saturation.
+test "a salt that can all dissolve does, even if its ions also form a complex" {
+  table = """
+    components: M+3 X-4
+    complex: M4X3 = 4 M+3 + 3 X-4 | 22 22
+    solid: salt | 1000 | 4 M+3 + 3 X-4 | 23.7 23.7
+    """
+  expect solved_at_zero(table, "salt: 50 g").solid_amounts == [0.0]
+}
