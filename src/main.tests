@@ -1301,3 +1301,83 @@ test "a salt of highly charged ions is clear if it can all dissolve" with scenar
       == CommandResult { exit_code: 1, stdout }
   })
 }
+
+const sparing_table = """
+  temperatures: 0 30
+  max concentration: 10
+  max ionic strength: 8
+  activity: ideal
+  components: X
+  acid: H2O = H+ + OH- | 14 14
+  solid: x | 100 | X | 3 3
+  """
+
+test "a thousand times the volume is tried last" with scenarios {
+  shelf = """
+    recipe: Just within
+    x: 199 g
+    water to make: 2 L
+    recipe: Just beyond
+    x: 201 g
+    water to make: 2 L
+    recipe: On a step
+    x: 99.5 g
+    water to make: 1 L
+    """
+  stdout = """
+    Just within (2000 mL)
+      At 5.0 °C: crystals
+        198.80 g of x
+        pH 7.00, ionic strength 0.00 mol/L
+      Lowest clear storage temperature: none that the table can vouch for
+      Dilution for 5.0 to 20.0 °C: add 1998000 mL of water, to make 2000000 mL
+
+    Just beyond (2000 mL)
+      At 5.0 °C: crystals
+        200.80 g of x
+        pH 7.00, ionic strength 0.00 mol/L
+      Lowest clear storage temperature: none that the table can vouch for
+      Dilution for 5.0 to 20.0 °C: none found, up to 1000 times the volume
+
+    On a step (1000 mL)
+      At 5.0 °C: crystals
+        99.40 g of x
+        pH 7.00, ionic strength 0.00 mol/L
+      Lowest clear storage temperature: none that the table can vouch for
+      Dilution for 5.0 to 20.0 °C: add 996709 mL of water, to make 997709 mL
+
+    """
+  with_tool(() => {
+    expect run_shelf(sparing_table, shelf, "") == CommandResult { exit_code: 1, stdout }
+  })
+}
+
+test "the last mark within the limit isn't advised if it's less than is needed" with scenarios {
+  shelf = """
+    recipe: Limit on a mark
+    x: 199 g
+    water to make: 2 L
+    recipe: Limit between marks
+    x: 209.99 g
+    water to make: 2100 mL
+    """
+  stdout = """
+    Limit on a mark (2000 mL)
+      At 5.0 °C: crystals
+        198.80 g of x
+        pH 7.00, ionic strength 0.00 mol/L
+      Lowest clear storage temperature: none that the table can vouch for
+      Dilution for 5.0 to 20.0 °C: add 1998000 mL of water, to make 2000000 mL
+
+    Limit between marks (2100 mL)
+      At 5.0 °C: crystals
+        209.78 g of x
+        pH 7.00, ionic strength 0.00 mol/L
+      Lowest clear storage temperature: none that the table can vouch for
+      Dilution for 5.0 to 20.0 °C: none found, up to 1000 times the volume
+
+    """
+  with_tool(() => {
+    expect run_shelf(sparing_table, shelf, "--marks 1000") == CommandResult { exit_code: 1, stdout }
+  })
+}
