@@ -394,6 +394,19 @@ test "the report matches that model for any bottle" (seed: u64) with scenarios {
   })
 }
 
+// A litre holds 0.1 g, so these need from 985 to 1,005 times their volume.
+test "the report matches that model near the limit of dilution" (seed: u64) with scenarios {
+  var rng = random.new(seed)
+  millilitres = rng.between(100, 9000)
+  grams = F64(millilitres * rng.between(985, 1005) / 1250) / 8.0 + 0.015625
+  bottle = Bottle { pks: [3.0; 3], grams, millilitres }
+  marks = rng.between(1, 1000)
+  with_tool(() => {
+    expect_model(bottle, 200, 200)
+    expect_model(bottle, 200, 200, marks)
+  })
+}
+
 const example_table: [u8] = embed "../examples/constants.txt"
 const example_shelf: [u8] = embed "../examples/shelf.txt"
 const example_report: [u8] = embed "../examples/report.txt"

@@ -100,7 +100,7 @@ fn Bottle.dilution(self, cold: Int, room: Int, marks: Int) -> Text {
 
   if @first_cloudy(cold, room) is none { return "none needed" }
   var millilitres = @millilitres
-  while millilitres <= 1000 * @millilitres {
+  loop {
     if Bottle { ..self, millilitres }.first_cloudy(cold, room) is none {
       var water = 0
       while @millilitres + water < millilitres { water += marks }
@@ -108,7 +108,8 @@ fn Bottle.dilution(self, cold: Int, room: Int, marks: Int) -> Text {
       return "add {water} mL of water, to make {@millilitres + water} mL"
     }
 
-    millilitres += max(millilitres / 100, 1)
+    if millilitres == 1000 * @millilitres { break }
+    millilitres = min(millilitres + max(millilitres / 100, 1), 1000 * @millilitres)
   }
 
   "none found, up to 1000 times the volume"

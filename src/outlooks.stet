@@ -141,6 +141,17 @@ pub fn Outlook.new(known: Constants, recipe: Recipe, expected: Span, marks: Mark
     }
   }
 
+  // "None found" is never said if 1,000 times the volume stays clear. With marks, that goes for the
+  // last one within the limit, unless it's less than is advised without them.
+  claim if marks == 1 and result.water is none {
+    not storage.stays_clear(known, recipe, 1000 * recipe.volume, expected)
+  }
+
+  spec last_mark = 999 * recipe.volume / marks * marks
+  claim if result.water is none and unrounded is some(least) and least <= last_mark {
+    not storage.stays_clear(known, recipe, recipe.volume + last_mark, expected)
+  }
+
   // Just the recipes with a swap are searched, and over the same temperatures.
   claim (result.cure is none) == recipe.swaps.is_empty()
   claim if result.cure is some(cure) { identical(cure, cures.find(known, recipe, expected)) }

@@ -206,6 +206,12 @@ pub fn water_needed(
     }
   }
 
+  // It only gives up if the last of those marks within the limit won't do.
+  spec last = 999 * recipe.volume / marks * marks
+  claim if result is none and least <= last {
+    not stays_clear(known, recipe, recipe.volume + last, span)
+  }
+
   var water = least.round_up(marks), suspect = span.low
   while recipe.volume + water <= max_dilution * recipe.volume {
     // Each volume that fails stands for those that the step after it passes over.
