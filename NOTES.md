@@ -1,10 +1,7 @@
 # Notes
 
 ## Open questions
-- What should `--marks` advise if the bottle isn't clear at the rounded amount? More water can break up
-  a complex or shift the pH, and bring a solid out, so plain rounding up would break rule 6. For now it
-  goes on to a later mark that's clear, which can be much more water, or else says `none found`. The
-  line doesn't say that a finer graduate would have needed less.
+None.
 
 ## Rules that must always hold
 1. A reaction whose charges don't balance is refused.
@@ -35,6 +32,7 @@
     table has no solubility for.
 17. A recipe is called over the concentration limit just when it really is, in any batch size, and after
     added water or a swap.
+18. Without `--marks`, I'm never told that no dilution was found if 1,000 times the volume stays clear.
 
 ## Other rules
 - A table's concentration range is its two upper limits. There's no lower limit.
@@ -50,7 +48,7 @@
   the coldest of those. If it has crystals in that range and no forecast so far has that verdict, the
   forecast for the coldest temperature with crystals follows them.
 - A `--room` below `--cold` is refused.
-- Dilutions are tried in steps of 1% of the volume, or 1 mL if that's more, up to 1,000 times the
+- Dilutions are tried in steps of 1% of the volume, or 1 mL if that's more, and last at 1,000 times the
   recipe's volume. A recipe that's too concentrated for the table is diluted into its range.
 - With `--marks`, the water that's found is then rounded up to a mark. If the bottle isn't clear there,
   the search goes on in the same steps, each rounded up to a mark. The limit of 1,000 times is on the

@@ -53,7 +53,8 @@ and nor does the exit code.
 More water can bring a solid out, so the rounded amount is checked too. If the bottle isn't clear there,
 you're given a later mark at which it is. That can be far more water, so if it looks too much, run
 without `--marks` to compare. The line ends with `none found` if no mark is found that makes at most
-1,000 times the recipe's volume.
+1,000 times the recipe's volume. The last such mark is tried last, unless it's less water than you'd be
+told without `--marks`.
 
 ## Swaps
 Water spoils a concentrate. To keep one at full strength, name an ingredient and a stand-in for it from
@@ -180,12 +181,13 @@ is "clear" at every tenth of a degree from the cold night up to the room.
 - **The water.** With the water that's advised, the bottle stays clear. It's "none needed" just when the
   bottle does so already. That it's the least water is only partly proved: for any lower mark, the bottle
   fails to stay clear at that volume, or at one less than 1% below it. "None found" means the same of
-  every mark below 1,000 times the volume. So the search can miss a band of clear volumes that's narrower
-  than 1%, or one that begins in the last 1% before that limit.
+  every mark below 1,000 times the volume, so the search can miss a band of clear volumes that's narrower
+  than 1%. But without `--marks`, it's never said if 1,000 times the volume stays clear.
 - **Marks.** The water is a whole number of marks, makes at most 1,000 times the volume, and is never
   less than without `--marks`. It's that amount rounded up, whenever that's within the limit and stays
   clear. So it can be a whole mark more than you need: where 1000 mL would just do, the search may find
-  1015 mL, which `--marks 1000` makes 2000 mL.
+  1015 mL, which `--marks 1000` makes 2000 mL. If there's an amount without `--marks`, and the last mark
+  within the limit is no less than that and stays clear, you're never told "none found".
 - **Which swaps are allowed.** One chemical can stand in for another just when, in the right amounts,
   the two supply the same H+, negative ions, molecules other than water, and positive ions that are
   written inside complexes, and at least one of those.

@@ -178,7 +178,7 @@ pub type Marks = Int where 1 <= it <= 1000
 
 // The fewest mL of added water that keep the bottle clear over the whole span, to within 1% of the
 // final volume. Water shifts the pH and can bring a solid out, so this doesn't bisect either. It
-// only tries amounts that are on a mark, from `least` up.
+// only tries amounts that are on a mark, from `least` up, and ends with the last within the limit.
 pub fn water_needed(
   known: Constants,
   recipe: Recipe,
@@ -207,13 +207,14 @@ pub fn water_needed(
   }
 
   // It only gives up if the last of those marks within the limit won't do.
-  spec last = 999 * recipe.volume / marks * marks
-  claim if result is none and least <= last {
-    not stays_clear(known, recipe, recipe.volume + last, span)
+  spec last_mark = 999 * recipe.volume / marks * marks
+  claim if result is none and least <= last_mark {
+    not stays_clear(known, recipe, recipe.volume + last_mark, span)
   }
 
+  most = (max_dilution - 1) * recipe.volume / marks * marks
   var water = least.round_up(marks), suspect = span.low
-  while recipe.volume + water <= max_dilution * recipe.volume {
+  while water <= most {
     // Each volume that fails stands for those that the step after it passes over.
     invariant every passed in least..min(water, 999 * recipe.volume + 1) {
       if passed % marks == 0 {
@@ -223,7 +224,8 @@ pub fn water_needed(
 
     millilitres = recipe.volume + water
     suspect = trouble_from(known, recipe, millilitres, span, suspect) else return water
-    water = (water + max(millilitres / 100, 1)).round_up(marks)
+    if water == most { break }
+    water = min((water + max(millilitres / 100, 1)).round_up(marks), most)
   }
 
   none
