@@ -1,7 +1,9 @@
 # Notes
 
 ## Open questions
-None.
+- Which mixture counts as "everything dissolved", if there are several? Complexes of highly charged ions
+  can make more than one consistent. For now, before crystals are reported, it's the one with the highest
+  ionic strength that's tested for saturation.
 
 ## Rules that must always hold
 1. A reaction whose charges don't balance is refused.
@@ -53,9 +55,6 @@ None.
 - With `--marks`, the water that's found is then rounded up to a mark. If the bottle isn't clear there,
   the search goes on in the same steps, each rounded up to a mark. The limit of 1,000 times is on the
   volume to make, with the rounded water in it.
-- With complexes of highly charged ions, a bottle can have several consistent mixtures with everything
-  dissolved. Before crystals are reported, it's the one with the highest ionic strength that's tested for
-  saturation.
 - If the constants make two sets of salts exactly as stable as each other, the report gives one of
   them. A salt that's exactly at its solubility may be given as clear, or as less than 0.01 g.
 - The report has a note for each recipe with a component that's in none of the solids that could form.
