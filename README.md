@@ -23,7 +23,7 @@ own before you rely on an answer.
 | Option | |
 |-|-|
 | `-c`, `--cold DEGREES` | The coldest that the room gets, in °C to one decimal. The default is 5. |
-| `-r`, `--room DEGREES` | Its usual temperature. The default is 20, or `--cold` if that's warmer, whatever the table covers. With a table that stops at 10 °C, no recipe passes as clear unless you say `--room 10` or less. |
+| `-r`, `--room DEGREES` | Its usual temperature, which can't be below `--cold`. The default is 20, or `--cold` if that's warmer, whatever the table covers. With a table that stops at 10 °C, no recipe passes as clear unless you say `--room 10` or less. |
 | `--marks ML` | The mL between your graduate's marks, a whole number from 1 to 1000. The water to add is [rounded up](#marks) to a multiple of it. The default is 1. |
 | `--details` | Also lists the dissolved species, and how near each salt is to coming out. |
 
@@ -139,16 +139,18 @@ those, so **`EDTA4-` still has one charge.** Write `EDTA-4`.
 
 pK is -log₁₀ K for the reaction as it's written, in mol/L. Between two temperatures it's taken as
 linear in 1/T. Beyond the table's temperatures or either limit, a solution is *uncertain*, and any
-figures for it are labeled as a rough estimate.
+figures for it are labeled as a rough estimate. No water is advised if the night or the room is beyond
+the table.
 
-If a bottle with everything dissolved has no solid past saturation, that's the mixture that's reported,
-subject to the table's range as usual. With highly charged ions, another mixture can be consistent too,
-and have crystals. The report doesn't mention it.
+Before crystals are reported, the mixture with everything dissolved is tested. If it has no solid past
+saturation, it's reported instead, subject to the table's range as usual, and the crystals aren't
+mentioned. That can happen with highly charged ions. Their complexes can even make several mixtures with
+everything dissolved consistent, and then the one with the highest ionic strength is the one that counts.
 
 ## What it leaves out
 - "Clear" means that none of the table's solids forms. It knows no other salts, and no ice. There's a
-  note if a component is in no solid at all, but none if just one pair of ions is missing while each
-  has another salt, as potassium thiosulfate is from the example. A stand-in needs a solubility of its
+  note if a component is in none of the solids that could form, but none if just one pair of ions is
+  missing while each has another salt, as potassium thiosulfate is from the example. A stand-in needs a solubility of its
   own, but before you trust a swap, check that the table has the other salts that it could form.
 - The answers are for equilibrium in a closed bottle, and have no safety margin. A real one may stay
   supersaturated for a while, or oxidize.
