@@ -1,23 +1,22 @@
 import ./constants_file
 import ./samples
 
-// A mole of each chloride weighs 100 g. With a mole of Cl- in all, a litre holds 10^-pK mol of a
-// salt's positive ion, and `lines` gives those salts.
-fn cure_text(lines: Str, recipe: Str, low: Celsius = 0, high: Celsius = 20) -> Text {
-  known = constants_file.parse("""
-    temperatures: 0 10 20
-    max concentration: 10
-    max ionic strength: 6
-    activity: ideal
-    components: Na+ K+ Li+ Mg+2 Cl- Br-
-    acid: H2O = H+ + OH- | 15 14.5 14
+// A mole of each chloride weighs 100 g.
+const chemicals_text = samples.round_numbers.table(
+  "Na+ K+ Li+ Mg+2 Cl- Br-",
+  """
     chemical: sodium | 100 | Na+ + Cl-
     chemical: potassium | 100 | K+ + Cl-
     chemical: lithium | 100 | Li+ + Cl-
     chemical: magnesium | 200 | Mg+2 + 2 Cl-
     chemical: bromide | 100 | K+ + Br-
-    {lines}
-    """)
+    """,
+)
+
+// With a mole of Cl- in all, a litre holds 10^-pK mol of a salt's positive ion, and `lines` gives
+// those salts.
+fn cure_text(lines: Str, recipe: Str, low: Celsius = 0, high: Celsius = 20) -> Text {
+  known = constants_file.parse("{chemicals_text}\n{lines}")
   match find(known, samples.recipe(known, recipe), Span { low, high }) {
     :none_needed => "none needed"
     :beyond_table => "beyond the table"

@@ -164,15 +164,8 @@ test "a salt of any charges has no crystals just when it can all dissolve" (seed
   pk = log_saturation - log_product
   if pk > 200.0 { return }  // A table can't hold it.
 
-  known = constants_file.parse("""
-    temperatures: 0 30
-    max concentration: 10
-    max ionic strength: 8
-    activity: debye-huckel
-    components: M+{plus} X-{minus}
-    acid: H2O = H+ + OH- | 14 14
-    solid: salt | 1000 | {minus} M+{plus} + {plus} X-{minus} | {pk} {pk}
-    """)
+  salt = "solid: salt | 1000 | {minus} M+{plus} + {plus} X-{minus} | {pk} {pk}"
+  known = constants_file.parse(samples.steady_water.table("M+{plus} X-{minus}", salt))
   bottle = Forecast(known, samples.recipe(known, "salt: {milligrams} mg"), 1000, 20)
   found = bottle.contents else panic("unsolved")
   expect found.crystals.is_empty() == (log_saturation < 0.0)
@@ -181,8 +174,6 @@ test "a salt of any charges has no crystals just when it can all dissolve" (seed
     expect bottle.verdict() == if strength < 8.0 { :clear } else { :uncertain }
   }
 }
-
-const example_table: Str = embed "../examples/constants.txt"
 
 // All that the example lacks: frost, uneven steps, high charges and counts, negative pKs, and new
 // species on either side, beside others that aren't components.
@@ -307,7 +298,7 @@ fn Contents.expect_balances(self, known: Constants, recipe: Recipe) {
 }
 
 test "any recipe meets the example table's reactions as they're written" (seed: u64) {
-  expect_as_written(example_table, seed)
+  expect_as_written(samples.example_table, seed)
 }
 
 test "any recipe meets an awkward table's reactions as they're written" (seed: u64) {

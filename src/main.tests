@@ -2,7 +2,7 @@
 import random
 import server/scenarios { CommandResult, run_command, start_command, write_file }
 import ./model { Bottle, degrees }
-import ./samples
+import ./samples { Opening }
 import ./swap_model
 
 fn with_tool(scene: fn()) {
@@ -95,17 +95,6 @@ test "a bottle that's clear at night isn't passed if it has crystals on the way 
 }
 
 test "a night that's colder than the table doesn't hide the crystals within it" with scenarios {
-  table = """
-    temperatures: 0 10 20 30
-    max concentration: 10
-    max ionic strength: 8
-    activity: debye-huckel
-    components: Na+ CO3-2
-    acid: H2O = H+ + OH- | 14.94 14.53 14.17 13.83
-    acid: HCO3- = H+ + CO3-2 | 10.63 10.49 10.38 10.29
-    solid: washing soda | 286.14 | 2 Na+ + CO3-2 + 10 H2O | 1.28 0.67 0.09 -0.56
-    chemical: sodium carbonate | 105.99 | 2 Na+ + CO3-2
-    """
   shelf = """
     recipe: Soda
     sodium carbonate: 150 g
@@ -137,7 +126,7 @@ test "a night that's colder than the table doesn't hide the crystals within it" 
 
     """
   with_tool(() => {
-    write_file("table", table)
+    write_file("table", samples.soda_table())
     write_file("shelf", shelf)
     expect run_command("table shelf --cold -2") == CommandResult { exit_code: 1, stdout }
   })
@@ -154,7 +143,7 @@ fn with_warm_salt(scene: fn()) {
 }
 
 fn warm_salt_table() -> Text {
-  table_with("K+ X-", "solid: warm salt | 100 | K+ + X- | -0.7 0.2")
+  samples.ideal.table("K+ X-", "solid: warm salt | 100 | K+ + X- | -0.7 0.2")
 }
 
 test "a liquid that's too strong at night doesn't hide the crystals of a warmer hour"
@@ -407,15 +396,19 @@ test "the report matches that model near the limit of dilution" (seed: u64) with
   })
 }
 
-const example_table: [u8] = embed "../examples/constants.txt"
 const example_shelf: [u8] = embed "../examples/shelf.txt"
 const example_report: [u8] = embed "../examples/report.txt"
 
 test "the example gives the report that's kept beside it" with scenarios {
-  scenarios.run(main, autostart: false, files: [("t", example_table), ("r", example_shelf)], () => {
-    expect run_command(each("t r --cold 2", "t r --cold 2 --marks 1"))
-      == CommandResult { exit_code: 1, stdout: example_report.utf8_lossy() }
-  })
+  scenarios.run(
+    main,
+    autostart: false,
+    files: [("t", samples.example_table), ("r", example_shelf)],
+    () => {
+      expect run_command(each("t r --cold 2", "t r --cold 2 --marks 1"))
+        == CommandResult { exit_code: 1, stdout: example_report.utf8_lossy() }
+    },
+  )
 }
 
 test "the exit code is 0 only if every recipe is clear" with scenarios {
@@ -460,19 +453,6 @@ test "an unbalanced reaction is refused, even if no recipe uses it" with scenari
   })
 }
 
-// A table for 0 to 30 °C, whose components are on line 5.
-fn table_with(components: Str, lines: Str) -> Text {
-  """
-    temperatures: 0 30
-    max concentration: 10
-    max ionic strength: 3
-    activity: ideal
-    components: {components}
-    acid: H2O = H+ + OH- | 14.94 13.83
-    {lines}
-    """
-}
-
 test "a charge that's written as in a textbook is refused" with scenarios {
   (name, ions, solid, grams) = each(
     ("Mg2+", "Mg2+ SO42-", "246.47 | Mg2+ + SO42- + 7 H2O | -0.5 -0.9", 300),
@@ -482,7 +462,7 @@ test "a charge that's written as in a textbook is refused" with scenarios {
   advice = "write a larger charge after its sign, as in Mg+2 or SO4-2, "
     + "or mark a true single one with square brackets, as in [I3]-"
   with_tool(() => {
-    write_file("bad", table_with(ions, "solid: salt | {solid}"))
+    write_file("bad", samples.ideal.table(ions, "solid: salt | {solid}"))
     write_file("bath", "recipe: Bath\nsalt: {grams} g\nwater to make: 1 L\n")
     expect run_command("bad bath")
       == refused("bad:5: the charge of \"{name}\" is unclear: {advice}")
@@ -511,7 +491,7 @@ test "a true single charge can follow a digit" with scenarios {
 
     """
   with_tool(() => {
-    write_file("table", table_with("NH4+ NO3- K+ [I3]-", salts))
+    write_file("table", samples.ideal.table("NH4+ NO3- K+ [I3]-", salts))
     write_file("bath", recipe)
     expect run_command("table bath") == CommandResult { exit_code: 0, stdout }
   })
@@ -546,22 +526,16 @@ test "a report that can't be printed isn't a success" with scenarios {
   })
 }
 
-const alkali_table = """
-  temperatures: 0 10 20 30
-  max concentration: 10
-  max ionic strength: 8
-  activity: debye-huckel
-  components: Na+ K+ Li+ CO3-2 Br-
-  acid: H2O = H+ + OH- | 14.94 14.53 14.17 13.83
-  acid: HCO3- = H+ + CO3-2 | 10.63 10.49 10.38 10.29
-  solid: washing soda | 286.14 | 2 Na+ + CO3-2 + 10 H2O | 1.28 0.67 0.09 -0.56
-  solid: potassium carbonate hydrate | 330.46 | 4 K+ + 2 CO3-2 + 3 H2O | -2.44 -2.44 -2.44 -2.44
-  chemical: sodium carbonate | 105.99 | 2 Na+ + CO3-2
-  chemical: potassium carbonate | 138.21 | 2 K+ + CO3-2
-  chemical: potassium bicarbonate | 100.12 | K+ + HCO3-
-  chemical: potassium bromide | 119.00 | K+ + Br-
-  chemical: lithium carbonate | 73.89 | 2 Li+ + CO3-2
+const alkali_table = samples.soda_table(
+  "Na+ K+ Li+ CO3-2 Br-",
   """
+    solid: potassium carbonate hydrate | 330.46 | 4 K+ + 2 CO3-2 + 3 H2O | -2.44 -2.44 -2.44 -2.44
+    chemical: potassium carbonate | 138.21 | 2 K+ + CO3-2
+    chemical: potassium bicarbonate | 100.12 | K+ + HCO3-
+    chemical: potassium bromide | 119.00 | K+ + Br-
+    chemical: lithium carbonate | 73.89 | 2 Li+ + CO3-2
+    """,
+)
 
 fn run_shelf(table: [u8], shelf: Str, options: Str = "--cold 4") -> CommandResult {
   write_file("table", table)
@@ -645,7 +619,7 @@ test "a second swap begins once the first is used in full" with scenarios {
 
     """
   with_tool(() => {
-    expect run_shelf(example_table, shelf) == CommandResult { exit_code: 1, stdout }
+    expect run_shelf(samples.example_table, shelf) == CommandResult { exit_code: 1, stdout }
   })
 }
 
@@ -682,7 +656,7 @@ test "a stand-in that brings out its own crystals only cures the weaker bath" wi
 
     """
   with_tool(() => {
-    expect run_shelf(example_table, shelf) == CommandResult { exit_code: 1, stdout }
+    expect run_shelf(samples.example_table, shelf) == CommandResult { exit_code: 1, stdout }
   })
 }
 
@@ -1033,27 +1007,20 @@ test "a mark that would bring out crystals isn't advised" with scenarios {
   })
 }
 
-const toner_table = """
-  # Made-up constants.
-  temperatures: 0 10 20 30
-  max concentration: 10
-  max ionic strength: 8
-  activity: debye-huckel
-  components: Na+ K+ Fe+2 Fe+3 CN- CO3-2
-  acid: H2O = H+ + OH- | 14.94 14.53 14.17 13.83
-  acid: HCO3- = H+ + CO3-2 | 10.63 10.49 10.38 10.29
-  complex: NaCO3- = Na+ + CO3-2 | 0.1 0.1 0.1 0.1
-  complex: Fe(CN)6-4 = Fe+2 + 6 CN- | 35 35 35 35
-  complex: Fe(CN)6-3 = Fe+3 + 6 CN- | 42 42 42 42
-  solid: sodium ferrocyanide | 484.06 | 4 Na+ + Fe(CN)6-4 + 10 H2O | 5.9 5.3 4.7 4.1
-  solid: potassium ferrocyanide | 422.39 | 4 K+ + Fe(CN)6-4 + 3 H2O | 5.4 4.8 4.2 3.7
-  solid: potassium ferricyanide | 329.24 | 3 K+ + Fe(CN)6-3 | 2 1.8 1.6 1.4
-  solid: potassium cyanide | 65.12 | K+ + CN- | -1.2 -1.2 -1.3 -1.3
-  solid: washing soda | 286.14 | 2 Na+ + CO3-2 + 10 H2O | 1.28 0.67 0.09 -0.56
-  chemical: sodium carbonate | 105.99 | 2 Na+ + CO3-2
-  solid: potassium carbonate hydrate | 330.46 | 4 K+ + 2 CO3-2 + 3 H2O | -2.44 -2.44 -2.44 -2.44
-  chemical: potassium carbonate | 138.21 | 2 K+ + CO3-2
+const toner_table = samples.soda_table(
+  "Na+ K+ Fe+2 Fe+3 CN- CO3-2",
   """
+    complex: NaCO3- = Na+ + CO3-2 | 0.1 0.1 0.1 0.1
+    complex: Fe(CN)6-4 = Fe+2 + 6 CN- | 35 35 35 35
+    complex: Fe(CN)6-3 = Fe+3 + 6 CN- | 42 42 42 42
+    solid: sodium ferrocyanide | 484.06 | 4 Na+ + Fe(CN)6-4 + 10 H2O | 5.9 5.3 4.7 4.1
+    solid: potassium ferrocyanide | 422.39 | 4 K+ + Fe(CN)6-4 + 3 H2O | 5.4 4.8 4.2 3.7
+    solid: potassium ferricyanide | 329.24 | 3 K+ + Fe(CN)6-3 | 2 1.8 1.6 1.4
+    solid: potassium cyanide | 65.12 | K+ + CN- | -1.2 -1.2 -1.3 -1.3
+    solid: potassium carbonate hydrate | 330.46 | 4 K+ + 2 CO3-2 + 3 H2O | -2.44 -2.44 -2.44 -2.44
+    chemical: potassium carbonate | 138.21 | 2 K+ + CO3-2
+    """,
+)
 
 test "ferrocyanide can't be swapped for cyanide or ferricyanide" with scenarios {
   stand_in = each("potassium cyanide", "potassium ferricyanide")
@@ -1110,24 +1077,18 @@ test "sodium gives way to potassium beside a complex, and though it can form one
   })
 }
 
-const sulfate_table = """
-  temperatures: 0 10 20 30
-  max concentration: 10
-  max ionic strength: 8
-  activity: debye-huckel
-  components: Na+ K+ Li+ CO3-2 SO4-2 Br-
-  acid: H2O = H+ + OH- | 14.94 14.53 14.17 13.83
-  acid: HCO3- = H+ + CO3-2 | 10.63 10.49 10.38 10.29
-  solid: washing soda | 286.14 | 2 Na+ + CO3-2 + 10 H2O | 1.28 0.67 0.09 -0.56
-  chemical: sodium carbonate | 105.99 | 2 Na+ + CO3-2
-  solid: potassium carbonate hydrate | 330.46 | 4 K+ + 2 CO3-2 + 3 H2O | -2.44 -2.44 -2.44 -2.44
-  chemical: potassium carbonate | 138.21 | 2 K+ + CO3-2
-  solid: sodium sulfate decahydrate | 322.20 | 2 Na+ + SO4-2 + 10 H2O | 1.98 1.34 0.55 -0.20
-  solid: potassium bromide | 119.00 | K+ + Br- | -0.68 -0.75 -0.80 -0.84
-  chemical: sodium sulfate | 142.04 | 2 Na+ + SO4-2
-  chemical: potassium sulfate | 174.26 | 2 K+ + SO4-2
-  chemical: lithium carbonate | 73.89 | 2 Li+ + CO3-2
+const sulfate_table = samples.soda_table(
+  "Na+ K+ Li+ CO3-2 SO4-2 Br-",
   """
+    solid: potassium carbonate hydrate | 330.46 | 4 K+ + 2 CO3-2 + 3 H2O | -2.44 -2.44 -2.44 -2.44
+    chemical: potassium carbonate | 138.21 | 2 K+ + CO3-2
+    solid: sodium sulfate decahydrate | 322.20 | 2 Na+ + SO4-2 + 10 H2O | 1.98 1.34 0.55 -0.20
+    solid: potassium bromide | 119.00 | K+ + Br- | -0.68 -0.75 -0.80 -0.84
+    chemical: sodium sulfate | 142.04 | 2 Na+ + SO4-2
+    chemical: potassium sulfate | 174.26 | 2 K+ + SO4-2
+    chemical: lithium carbonate | 73.89 | 2 Li+ + CO3-2
+    """,
+)
 
 test "the tries stop before a stand-in that the table has no solubility for" with scenarios {
   shelf = """
@@ -1209,18 +1170,10 @@ test "the tries stop before a stand-in that the table has no solubility for" wit
   })
 }
 
-const bromide_table = """
-  temperatures: 0 10 20 30
-  max concentration: 10
-  max ionic strength: 8
-  activity: debye-huckel
-  components: Na+ CO3-2 Br-
-  acid: H2O = H+ + OH- | 14.94 14.53 14.17 13.83
-  acid: HCO3- = H+ + CO3-2 | 10.63 10.49 10.38 10.29
-  solid: washing soda | 286.14 | 2 Na+ + CO3-2 + 10 H2O | 1.28 0.67 0.09 -0.56
-  chemical: sodium carbonate | 105.99 | 2 Na+ + CO3-2
-  solid: sodium bromide dihydrate | 138.92 | Na+ + Br- + 2 H2O | -1.09 -1.13 -1.16 -1.20
-  """
+const bromide_table = samples.soda_table(
+  "Na+ CO3-2 Br-",
+  "solid: sodium bromide dihydrate | 138.92 | Na+ + Br- + 2 H2O | -1.09 -1.13 -1.16 -1.20",
+)
 
 test "a recipe that's exactly at the concentration limit is covered" with scenarios {
   shelf = """
@@ -1273,17 +1226,13 @@ test "a recipe that's exactly at the concentration limit is covered" with scenar
   })
 }
 
-const high_charge_table = """
-  # Made-up constants.
-  temperatures: 0 30
-  max concentration: 10
-  max ionic strength: 8
-  activity: debye-huckel
-  components: M+3 N+3 X-4
-  acid: H2O = H+ + OH- | 14 14
-  solid: salt | 1000 | 4 M+3 + 3 X-4 | 23.7 23.7
-  solid: pigment | 1000 | 4 N+3 + 3 X-4 | 28 28
+const high_charge_table = samples.steady_water.table(
+  "M+3 N+3 X-4",
   """
+    solid: salt | 1000 | 4 M+3 + 3 X-4 | 23.7 23.7
+    solid: pigment | 1000 | 4 N+3 + 3 X-4 | 28 28
+    """,
+)
 
 test "a salt of highly charged ions is clear if it can all dissolve" with scenarios {
   shelf = """
@@ -1315,15 +1264,8 @@ test "a salt of highly charged ions is clear if it can all dissolve" with scenar
   })
 }
 
-const sparing_table = """
-  temperatures: 0 30
-  max concentration: 10
-  max ionic strength: 8
-  activity: ideal
-  components: X
-  acid: H2O = H+ + OH- | 14 14
-  solid: x | 100 | X | 3 3
-  """
+const sparing_table =
+  Opening { ..samples.steady_water, activity: "ideal" }.table("X", "solid: x | 100 | X | 3 3")
 
 test "a thousand times the volume is tried last" with scenarios {
   shelf = """

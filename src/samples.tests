@@ -1,8 +1,62 @@
-// A made-up table for the tests. Its round numbers give answers that can be worked out by hand.
+// The tables and recipes that the tests share.
 import ./constants { Constants }
 import ./constants_file
 import ./recipes { Recipe }
 
+pub const example_table: Str = embed "../examples/constants.txt"
+
+// The lines that every table begins with.
+pub data Opening { temperatures: Text, water_pks: Text, activity: Text, max_strength: F64 }
+
+// The components are on line 5, and `lines` begin at line 7.
+pub fn Opening.table(self, components: Str, lines: Str) -> Text {
+  """
+    temperatures: {@temperatures}
+    max concentration: 10
+    max ionic strength: {@max_strength}
+    activity: {@activity}
+    components: {components}
+    acid: H2O = H+ + OH- | {@water_pks}
+    {lines}
+    """
+}
+
+// The example table begins this way.
+pub const realistic = Opening {
+  temperatures: "0 10 20 30",
+  water_pks: "14.94 14.53 14.17 13.83",
+  activity: "debye-huckel",
+  max_strength: 8.0,
+}
+
+// Plain water has a pH of 7 at any temperature.
+pub const steady_water = Opening { ..realistic, temperatures: "0 30", water_pks: "14 14" }
+
+pub const ideal = Opening {
+  temperatures: "0 30",
+  water_pks: "14.94 13.83",
+  activity: "ideal",
+  max_strength: 3.0,
+}
+
+pub const round_numbers = Opening {
+  temperatures: "0 10 20",
+  water_pks: "15 14.5 14",
+  activity: "ideal",
+  max_strength: 6.0,
+}
+
+// Sodium carbonate as the example has it, and then `lines`, which begin at line 10.
+pub fn soda_table(components: Str = "Na+ CO3-2", lines: Str = "") -> Text {
+  realistic.table(components, """
+    acid: HCO3- = H+ + CO3-2 | 10.63 10.49 10.38 10.29
+    solid: washing soda | 286.14 | 2 Na+ + CO3-2 + 10 H2O | 1.28 0.67 0.09 -0.56
+    chemical: sodium carbonate | 105.99 | 2 Na+ + CO3-2
+    {lines}
+    """)
+}
+
+// A made-up table, whose round numbers give answers that can be worked out by hand.
 pub const table_text = """
   temperatures: 0 20 40
   max concentration: 10
@@ -51,29 +105,16 @@ pub fn recipe(known: Constants, lines: Str) -> Recipe {
 // A litre holds 31.62 g of sylvite. Horn silver has this pK, and its complex lets a litre with c
 // mol of free Cl- hold another 10 c² g. So water dissolves the one salt, and brings out the other.
 pub fn silver_text(pk: Int) -> Text {
-  """
-    temperatures: 0 30
-    max concentration: 10
-    max ionic strength: 3
-    activity: ideal
-    components: K+ Ag+ Cl-
-    acid: H2O = H+ + OH- | 14.94 13.83
-    complex: AgCl3-2 = Ag+ + 3 Cl- | {pk - 1} {pk - 1}
-    solid: sylvite | 100 | K+ + Cl- | 1 1
-    solid: horn silver | 100 | Ag+ + Cl- | {pk} {pk}
+  ideal.table(
+    "K+ Ag+ Cl-",
     """
+      complex: AgCl3-2 = Ag+ + 3 Cl- | {pk - 1} {pk - 1}
+      solid: sylvite | 100 | K+ + Cl- | 1 1
+      solid: horn silver | 100 | Ag+ + Cl- | {pk} {pk}
+      """,
+  )
 }
 
 // A table whose one solid, "sugar", has no charge and weighs 100 g/mol. A litre holds 10^(2 - pK) g
 // of it, and `pks` has those pK values at 0, 10 and 20 °C.
-pub fn sugar_text(pks: Str) -> Text {
-  """
-    temperatures: 0 10 20
-    max concentration: 10
-    max ionic strength: 6
-    activity: ideal
-    components: S
-    acid: H2O = H+ + OH- | 15 14.5 14
-    solid: sugar | 100 | S | {pks}
-    """
-}
+pub fn sugar_text(pks: Str) -> Text { round_numbers.table("S", "solid: sugar | 100 | S | {pks}") }

@@ -1,7 +1,14 @@
 import random
 import ./constants { Celsius }
 import ./constants_file
-import ./samples
+import ./samples { Opening }
+
+const opening = Opening {
+  temperatures: "0 40",
+  water_pks: "15 13.5",
+  activity: "debye-huckel",
+  max_strength: 10.0,
+}
 
 fn mixture_of(lines: Str, temperature: Celsius = 20) -> Mixture {
   known = samples.known()
@@ -145,14 +152,8 @@ test "the check allows as little for a net charge" {
 
 // Six ions with random complexes and salts, many of them competing or made of the same things.
 fn random_table(edit rng: random.Rng) -> Text {
-  var text = """
-    temperatures: 0 40
-    max concentration: 10
-    max ionic strength: 10
-    activity: {if rng.chance(0.5) { "ideal" } else { "debye-huckel" }}
-    components: [M1]+ [M2]+2 [M3]+3 [A1]- [A2]-2 [A3]-3
-    acid: H2O = H+ + OH- | 15 13.5
-    """
+  activity = if rng.chance(0.5) { "ideal" } else { "debye-huckel" }
+  var text = ""
   for number in 0..rng.below(12) {
     (ions, charge) = random_ions(edit rng)
     partner = if rng.chance(0.5) { ("H+", charge + 1) } else { ("OH-", charge - 1) }
@@ -166,7 +167,7 @@ fn random_table(edit rng: random.Rng) -> Text {
     text += "\nsolid: salt {number} | 100 | {ions}{rest} | {random_pks(edit rng)}"
   }
 
-  text
+  Opening { ..opening, activity }.table("[M1]+ [M2]+2 [M3]+3 [A1]- [A2]-2 [A3]-3", text)
 }
 
 fn random_ions(edit rng: random.Rng) -> (Text, Int) {
@@ -208,48 +209,47 @@ test "the solver settles mixtures that rounding could send round in circles" {
   expect_settles(each(1577393878, 412231, 2746060))
 }
 
-fn solved_at_zero(table_lines: Str, recipe_lines: Str) -> State {
-  known = constants_file.parse("""
-    temperatures: 0 40
-    max concentration: 10
-    max ionic strength: 10
-    activity: debye-huckel
-    acid: H2O = H+ + OH- | 15 13.5
-    {table_lines}
-    """)
+fn solved_at_zero(table: Str, recipe_lines: Str) -> State {
+  known = constants_file.parse(table)
   solved(Mixture(known, samples.recipe(known, recipe_lines).totals(1000), 0))
 }
 
 test "two salts that barely dissolve are settled, though each one's ions tie" {
-  table = """
-    components: M+ N+2 A-2 B-3
-    complex: X- = N+2 + A-2 + OH- | 3 4
-    solid: one | 100 | M+ + A-2 + H+ | 29 30
-    solid: two | 100 | N+2 + B-3 + H+ | 26 25
+  table = opening.table(
+    "M+ N+2 A-2 B-3",
     """
+      complex: X- = N+2 + A-2 + OH- | 3 4
+      solid: one | 100 | M+ + A-2 + H+ | 29 30
+      solid: two | 100 | N+2 + B-3 + H+ | 26 25
+      """,
+  )
   amounts = solved_at_zero(table, "two: 10 mg, one: 100 g").solid_amounts
   expect amounts[0].is_near(1.0, 1e-9) and amounts[1].is_near(1e-4, 1e-9)
 }
 
 // The search begins with no ionic strength, and there 0.01³ is exactly the solubility product.
 test "a salt that's weighed out to exactly its solubility is settled" {
-  table = """
-    components: M+3 A-2
-    complex: X+5 = 2 M+3 + A-2 + H+ | 5 5
-    solid: acid salt | 100 | M+3 + 2 A-2 + H+ | 14 15
-    solid: basic salt | 100 | 2 M+3 + A-2 + 4 OH- | 1 1
-    solid: salt | 100 | M+3 + A-2 + OH- | 6 5
+  table = opening.table(
+    "M+3 A-2",
     """
+      complex: X+5 = 2 M+3 + A-2 + H+ | 5 5
+      solid: acid salt | 100 | M+3 + 2 A-2 + H+ | 14 15
+      solid: basic salt | 100 | 2 M+3 + A-2 + 4 OH- | 1 1
+      solid: salt | 100 | M+3 + A-2 + OH- | 6 5
+      """,
+  )
   expect solved_at_zero(table, "salt: 1 g").solid_amounts == [0.0, 0.0, 0.0]
 }
 
 // With no solid, a weak liquid that's nearly all complex is consistent too, but it's past
 // saturation.
 test "a salt that can all dissolve does, even if its ions also form a complex" {
-  table = """
-    components: M+3 X-4
-    complex: M4X3 = 4 M+3 + 3 X-4 | 22 22
-    solid: salt | 1000 | 4 M+3 + 3 X-4 | 23.7 23.7
+  table = opening.table(
+    "M+3 X-4",
     """
+      complex: M4X3 = 4 M+3 + 3 X-4 | 22 22
+      solid: salt | 1000 | 4 M+3 + 3 X-4 | 23.7 23.7
+      """,
+  )
   expect solved_at_zero(table, "salt: 50 g").solid_amounts == [0.0]
 }

@@ -1,31 +1,29 @@
 import random
 import ./constants_file
+import ./samples
 
-const table_text = """
-  temperatures: 0 20
-  max concentration: 10
-  max ionic strength: 6
-  activity: ideal
-  components: Na+ K+ Ca+2 CO3-2 Cl- B(OH)3
-  acid: H2O = H+ + OH- | 15 14
-  acid: HCO3- = H+ + CO3-2 | 10 10
-  acid: B(OH)3 + H2O = H+ + B(OH)4- | 9 9
-  chemical: soda         | 105.99 | 2 Na+ + CO3-2
-  chemical: potash       | 138.21 | 2 K+ + CO3-2
-  solid: hydrate         | 330.46 | 4 K+ + 2 CO3-2 + 3 H2O | 0 0
-  chemical: triple       | 300    | 2 Na+ + 2 K+ + Ca+2 + 3 CO3-2
-  chemical: bicarbonate  | 100.12 | K+ + HCO3-
-  chemical: baking soda  | 84.01  | Na+ + HCO3-
-  chemical: lye          | 40     | Na+ + OH-
-  chemical: lime         | 74.09  | Ca+2 + 2 OH-
-  chemical: salt         | 58.44  | Na+ + Cl-
-  chemical: acid         | 36.46  | H+ + Cl-
-  chemical: salted soda  | 164.43 | 3 Na+ + CO3-2 + Cl-
-  chemical: boric acid   | 61.83  | B(OH)3
-  chemical: borax        | 381.37 | 2 Na+ + 2 B(OH)3 + 2 B(OH)4- + 3 H2O
-  chemical: metaborate   | 101.83 | Na+ + B(OH)4-
-  chemical: tetraborate  | 305.5  | 2 K+ + 2 B(OH)3 + 2 B(OH)4-
+const table_text = samples.ideal.table(
+  "Na+ K+ Ca+2 CO3-2 Cl- B(OH)3",
   """
+    acid: HCO3- = H+ + CO3-2 | 10 10
+    acid: B(OH)3 + H2O = H+ + B(OH)4- | 9 9
+    chemical: soda         | 105.99 | 2 Na+ + CO3-2
+    chemical: potash       | 138.21 | 2 K+ + CO3-2
+    solid: hydrate         | 330.46 | 4 K+ + 2 CO3-2 + 3 H2O | 0 0
+    chemical: triple       | 300    | 2 Na+ + 2 K+ + Ca+2 + 3 CO3-2
+    chemical: bicarbonate  | 100.12 | K+ + HCO3-
+    chemical: baking soda  | 84.01  | Na+ + HCO3-
+    chemical: lye          | 40     | Na+ + OH-
+    chemical: lime         | 74.09  | Ca+2 + 2 OH-
+    chemical: salt         | 58.44  | Na+ + Cl-
+    chemical: acid         | 36.46  | H+ + Cl-
+    chemical: salted soda  | 164.43 | 3 Na+ + CO3-2 + Cl-
+    chemical: boric acid   | 61.83  | B(OH)3
+    chemical: borax        | 381.37 | 2 Na+ + 2 B(OH)3 + 2 B(OH)4- + 3 H2O
+    chemical: metaborate   | 101.83 | Na+ + B(OH)4-
+    chemical: tetraborate  | 305.5  | 2 K+ + 2 B(OH)3 + 2 B(OH)4-
+    """,
+)
 
 fn swap_of(ingredient: Str, stand_in: Str) -> Swap? {
   known = constants_file.parse(table_text)
@@ -69,19 +67,16 @@ test "a mole's weight is replaced by that of the stand-in's share of a mole" {
   expect added.top == added.bottom.mul_int(16_523)
 }
 
-const complexes_text = """
-  temperatures: 0 20
-  max concentration: 10
-  max ionic strength: 6
-  activity: ideal
-  components: Na+ K+ Fe+2 Fe+3 CN-
-  acid: H2O = H+ + OH- | 15 14
-  acid: HCN = H+ + CN- | 9 9
-  complex: NaCN = Na+ + CN- | 0 0
-  complex: FeCN+ = Fe+2 + CN- | 5 5
-  complex: Fe(CN)6-4 = FeCN+ + 5 CN- | 30 30
-  complex: Fe(CN)6-3 = Fe+3 + 6 CN- | 42 42
+const complexes_text = samples.ideal.table(
+  "Na+ K+ Fe+2 Fe+3 CN-",
   """
+    acid: HCN = H+ + CN- | 9 9
+    complex: NaCN = Na+ + CN- | 0 0
+    complex: FeCN+ = Fe+2 + CN- | 5 5
+    complex: Fe(CN)6-4 = FeCN+ + 5 CN- | 30 30
+    complex: Fe(CN)6-3 = Fe+3 + 6 CN- | 42 42
+    """,
+)
 
 // What a swap has to keep of each term, as H+, Na+, Fe+2, Fe+3 and CN-.
 table Product   | text: Str   | charge: Int | kept: [Int; 5] {

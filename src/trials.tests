@@ -63,8 +63,6 @@ test "a try is mixed just as its lines would be" (soda: u32, ice: u32, step: u8)
   expect trial.recipe(known).moles == samples.recipe(known, written).moles
 }
 
-const example_table: [u8] = embed "../examples/constants.txt"
-
 // All of the example's kinds of pair, with hydrates, acid salts, bases and shared stand-ins.
 const pairs: List<(Str, Str)> = [
   ("sodium sulfite", "potassium sulfite"),
@@ -78,7 +76,7 @@ const pairs: List<(Str, Str)> = [
 
 test "any try has the recipe's volume, and as much of all but the positive ions" (seed: u64) {
   var rng = random.new(seed), lines = ""
-  known = constants_file.parse(example_table.utf8_lossy())
+  known = constants_file.parse(samples.example_table)
   for (ingredient, stand_in) in rng.sample(pairs, rng.between(1, pairs.size)) {
     lines += "swap: {ingredient} | {stand_in}, {ingredient}: {rng.below(100_000)}.5 mg,"
   }
