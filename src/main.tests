@@ -2,17 +2,32 @@
 import random
 import server/scenarios { CommandResult, run_command, start_command, write_file }
 import ./model { Bottle, degrees }
-import ./samples { Opening }
+import ./samples { Opening, brine, stop_bath, syrup, table_text }
 import ./swap_model
 
-fn with_tool(scene: fn()) {
-  files = [
-    ("table", samples.table_text),
-    ("brine", "recipe: Brine\nsylvite: 50 g\nwater to make: 1 L\n"),
-    ("stop", "recipe: Stop bath\nvinegar: 5 g\nwater to make: 500 mL\n"),
-    ("syrup", "recipe: Syrup\nvinegar: 1200 g\nwater to make: 1 L\n"),
-  ]
-  scenarios.run(main, autostart: false, files: files.map(x => (x.0, x.1.bytes)), scene)
+// Sets up a new machine with the files "table", "shelf1", "shelf2" and so on, and passes `scene`
+// the operands that name them.
+fn with_files(table: Str, shelves: [Str], scene: fn(Str)) {
+  names = List.filled_by(shelves.size, at => "shelf{at + 1}")
+  scenarios.run(main, autostart: false, () => {
+    write_file("table", table)
+    for at, shelf in shelves { write_file(names[at], shelf) }
+    scene("table {names.join(" ")}")
+  })
+}
+
+pub fn run_shelves(table: Str, shelves: [Str], options: Str = "") -> CommandResult {
+  var result: CommandResult? = none
+  with_files(table, shelves, operands => { result = run_command("{operands} {options}") })
+  result else panic("the command wasn't run")
+}
+
+pub fn run_shelf(table: Str, shelf: Str, options: Str = "") -> CommandResult {
+  run_shelves(table, [shelf], options)
+}
+
+pub fn refused(message: Str) -> CommandResult {
+  CommandResult { exit_code: 2, stderr: "darkroom: {message}\n" }
 }
 
 test "a report covers each recipe" with scenarios {
@@ -32,9 +47,8 @@ test "a report covers each recipe" with scenarios {
       Note: the table has no solid that Ac- could form here.
 
     """
-  with_tool(() => {
-    expect run_command("table brine stop --cold 0") == CommandResult { exit_code: 1, stdout }
-  })
+  expect run_shelves(table_text, [brine, stop_bath], "--cold 0")
+    == CommandResult { exit_code: 1, stdout }
 }
 
 test "a night that's colder than the table is uncertain, but its crystals at 0 °C aren't"
@@ -53,9 +67,7 @@ test "a night that's colder than the table is uncertain, but its crystals at 0 �
       Dilution for -2.5 to 20.0 °C: uncertain, since the table doesn't cover all of that
 
     """
-  with_tool(() => {
-    expect run_command("table brine --cold -2.5") == CommandResult { exit_code: 1, stdout }
-  })
+  expect run_shelf(table_text, brine, "--cold -2.5") == CommandResult { exit_code: 1, stdout }
 }
 
 test "a recipe that's stronger than the table is uncertain" with scenarios {
@@ -70,9 +82,7 @@ test "a recipe that's stronger than the table is uncertain" with scenarios {
       Note: the table has no solid that Ac- could form here.
 
     """
-  with_tool(() => {
-    expect run_command("table syrup") == CommandResult { exit_code: 3, stdout }
-  })
+  expect run_shelf(table_text, syrup) == CommandResult { exit_code: 3, stdout }
 }
 
 test "a bottle that's clear at night isn't passed if it has crystals on the way there"
@@ -88,10 +98,8 @@ test "a bottle that's clear at night isn't passed if it has crystals on the way 
       Dilution for 5.0 to 32.0 °C: add 20 mL of water, to make 1020 mL
 
     """
-  with_tool(() => {
-    write_file("table", samples.table_text.replace("1 0 -1", "-1 0 1"))
-    expect run_command("table brine --room 32") == CommandResult { exit_code: 1, stdout }
-  })
+  table = table_text.replace("1 0 -1", "-1 0 1")
+  expect run_shelf(table, brine, "--room 32") == CommandResult { exit_code: 1, stdout }
 }
 
 test "a night that's colder than the table doesn't hide the crystals within it" with scenarios {
@@ -125,26 +133,13 @@ test "a night that's colder than the table doesn't hide the crystals within it" 
       Dilution for -2.0 to 20.0 °C: uncertain, since the table doesn't cover all of that
 
     """
-  with_tool(() => {
-    write_file("table", samples.soda_table())
-    write_file("shelf", shelf)
-    expect run_command("table shelf --cold -2") == CommandResult { exit_code: 1, stdout }
-  })
+  expect run_shelf(samples.soda_table(), shelf, "--cold -2")
+    == CommandResult { exit_code: 1, stdout }
 }
 
 // Its salt comes out in the warm.
-fn with_warm_salt(scene: fn()) {
-  with_tool(() => {
-    write_file("table", warm_salt_table())
-    write_file("weak", "recipe: Weak bath\nwarm salt: 20 g\nwater to make: 1 L\n")
-    write_file("strong", "recipe: Strong bath\nwarm salt: 200 g\nwater to make: 1 L\n")
-    scene()
-  })
-}
-
-fn warm_salt_table() -> Text {
-  samples.ideal.table("K+ X-", "solid: warm salt | 100 | K+ + X- | -0.7 0.2")
-}
+const warm_salt_table = samples.ideal.table("K+ X-", "solid: warm salt | 100 | K+ + X- | -0.7 0.2")
+const weak_bath = "recipe: Weak bath\nwarm salt: 20 g\nwater to make: 1 L\n"
 
 test "a liquid that's too strong at night doesn't hide the crystals of a warmer hour"
     with scenarios {
@@ -162,14 +157,13 @@ test "a liquid that's too strong at night doesn't hide the crystals of a warmer 
       Dilution for 5.0 to 20.0 °C: add 829 mL of water, to make 1829 mL
 
     """
-  with_warm_salt(() => {
-    write_file("table", warm_salt_table().replace("strength: 3", "strength: 1.5"))
-    expect run_command("table strong") == CommandResult { exit_code: 1, stdout }
+  table = warm_salt_table.replace("strength: 3", "strength: 1.5")
+  shelf = "recipe: Strong bath\nwarm salt: 200 g\nwater to make: 1 L\n"
+  expect run_shelf(table, shelf) == CommandResult { exit_code: 1, stdout }
 
-    // Up to here, its crystals are only a rough estimate.
-    expect run_command("table strong --room 10.8").exit_code == 3
-    expect run_command("table strong --room 10.9").exit_code == 1
-  })
+  // Up to here, its crystals are only a rough estimate.
+  expect run_shelf(table, shelf, "--room 10.8").exit_code == 3
+  expect run_shelf(table, shelf, "--room 10.9").exit_code == 1
 }
 
 test "a night that's colder than the table is only uncertain if there are no crystals within it"
@@ -184,23 +178,25 @@ test "a night that's colder than the table is only uncertain if there are no cry
       Dilution for -2.0 to 20.0 °C: uncertain, since the table doesn't cover all of that
 
     """
-  with_warm_salt(() => {
-    expect run_command("table weak --cold -2") == CommandResult { exit_code: 3, stdout }
-  })
+  expect run_shelf(warm_salt_table, weak_bath, "--cold -2")
+    == CommandResult { exit_code: 3, stdout }
 }
 
 // The acid is only strong enough to pass the limit from 5 to 15 °C, and the sugar comes out at 17.
 test "a clear night and then a doubt don't hide the crystals beyond them" with scenarios {
-  table =
-    samples.sugar_text("0 0 1").replace("strength: 6", "strength: 0.1").replace(": S", ": S A-")
-  with_tool(() => {
-    write_file("table", "{table}\nacid: HA = H+ + A- | 4 0 4\nchemical: sour | 100 | HA")
-    write_file("drops", "recipe: Drops\nsugar: 20 g\nsour: 100 g\nwater to make: 1 L")
-    result = run_command("table drops --cold 0")
-    expect result.exit_code == 1
-    expect result.stdout.lines().filter(line => line.starts_with("  At ")).join(",")
-      == "  At 0.0 °C: clear,  At 5.1 °C: uncertain,  At 17.0 °C: crystals"
-  })
+  table = Opening { ..samples.round_numbers, max_strength: 0.1 }.table(
+    "S A-",
+    """
+      solid: sugar | 100 | S | 0 0 1
+      acid: HA = H+ + A- | 4 0 4
+      chemical: sour | 100 | HA
+      """,
+  )
+  shelf = "recipe: Drops\nsugar: 20 g\nsour: 100 g\nwater to make: 1 L"
+  result = run_shelf(table, shelf, "--cold 0")
+  expect result.exit_code == 1
+  expect result.stdout.lines().filter(line => line.starts_with("  At ")).join(",")
+    == "  At 0.0 °C: clear,  At 5.1 °C: uncertain,  At 17.0 °C: crystals"
 }
 
 test "--details lists the ions and the salts that could form" with scenarios {
@@ -214,25 +210,20 @@ test "--details lists the ions and the salts that could form" with scenarios {
         sylvite  25.0%
 
     """
-  with_tool(() => {
-    expect run_command("table brine -c 20 --details").stdout.ends_with(details)
-    expect run_command("table brine -c 41 --details").stdout
-      .contains("Dissolved at 40.0 °C (a rough estimate)")
-  })
+  expect run_shelf(table_text, brine, "-c 20 --details").stdout.ends_with(details)
+  expect run_shelf(table_text, brine, "-c 41 --details").stdout
+    .contains("Dissolved at 40.0 °C (a rough estimate)")
 }
 
 // Starch is as soluble as the sugar, and twice as heavy. Candy never forms.
-fn with_sweets(lines: Str, scene: fn()) {
-  table = samples.sugar_text("1 0.5 0").replace("components: S", "components: S T")
-  with_tool(() => {
-    write_file(
-      "table",
-      "{table}\nsolid: candy | 300 | S + T | 0 0 0\nsolid: starch | 200 | T | 1 0.5 0",
-    )
-    write_file("sweets", "recipe: Sweets\n{lines}\nwater to make: 1 L")
-    scene()
-  })
-}
+const sweets_table = samples.round_numbers.table(
+  "S T",
+  """
+    solid: sugar | 100 | S | 1 0.5 0
+    solid: candy | 300 | S + T | 0 0 0
+    solid: starch | 200 | T | 1 0.5 0
+    """,
+)
 
 test "every kind of crystal is named" with scenarios {
   start = """
@@ -244,9 +235,8 @@ test "every kind of crystal is named" with scenarios {
       Lowest clear storage temperature: 13.9 °C (below that, crystals of starch and sugar)
 
     """
-  with_sweets("sugar: 50 g\nstarch: 100 g", () => {
-    expect run_command("table sweets --cold 0").stdout.starts_with(start)
-  })
+  shelf = "recipe: Sweets\nsugar: 50 g\nstarch: 100 g\nwater to make: 1 L"
+  expect run_shelf(sweets_table, shelf, "--cold 0").stdout.starts_with(start)
 }
 
 test "--details lists the salt that's nearest to coming out first" with scenarios {
@@ -262,9 +252,8 @@ test "--details lists the salt that's nearest to coming out first" with scenario
         candy    0.0%
 
     """
-  with_sweets("sugar: 90 mg\nstarch: 100 g", () => {
-    expect run_command("table sweets --cold 20 --details").stdout.ends_with(details)
-  })
+  shelf = "recipe: Sweets\nsugar: 90 mg\nstarch: 100 g\nwater to make: 1 L"
+  expect run_shelf(sweets_table, shelf, "--cold 20 --details").stdout.ends_with(details)
 }
 
 test "every reason for doubt is given" with scenarios {
@@ -276,10 +265,8 @@ test "every reason for doubt is given" with scenarios {
         The ionic strength is 7.00 mol/L, over the table's limit of 6.
 
     """
-  with_tool(() => {
-    write_file("sludge", "recipe: Sludge\nacetate: 700 g\nwater to make: 1 L")
-    expect run_command("table sludge --cold 41").stdout.starts_with(start)
-  })
+  shelf = "recipe: Sludge\nacetate: 700 g\nwater to make: 1 L"
+  expect run_shelf(table_text, shelf, "--cold 41").stdout.starts_with(start)
 }
 
 test "a mixture that can't be solved gets no figures and no advice" with scenarios {
@@ -291,18 +278,14 @@ test "a mixture that can't be solved gets no figures and no advice" with scenari
       Dilution for 5.0 to 20.0 °C: none found, up to 1000 times the volume
 
     """
-  with_tool(() => {
-    write_file("table", samples.unsolvable_text)
-    expect run_command("table brine --details") == CommandResult { exit_code: 3, stdout }
-  })
+  expect run_shelf(samples.unsolvable_text, brine, "--details")
+    == CommandResult { exit_code: 3, stdout }
 }
 
 test "a short table is enough if the room is said to be within it" with scenarios {
-  with_tool(() => {
-    write_file("table", samples.table_text.replace("0 20 40", "0 5 10"))
-    expect run_command("table stop --room 10").stdout.contains("5.0 to 10.0 °C: none needed")
-    expect run_command("table stop --room 20").exit_code == 3
-  })
+  table = table_text.replace("0 20 40", "0 5 10")
+  expect run_shelf(table, stop_bath, "--room 10").stdout.contains("5.0 to 10.0 °C: none needed")
+  expect run_shelf(table, stop_bath, "--room 20").exit_code == 3
 }
 
 test "a table that stops short of the room doesn't pass a bottle as clear" with scenarios {
@@ -318,38 +301,26 @@ test "a table that stops short of the room doesn't pass a bottle as clear" with 
       Dilution for 5.0 to 20.0 °C: uncertain, since the table doesn't cover all of that
 
     """
-  with_warm_salt(() => {
-    write_file("table", warm_salt_table().replace("0 30", "0 10").replace("13.83", "14.53"))
-    expect run_command("table weak") == CommandResult { exit_code: 3, stdout }
-  })
+  table = warm_salt_table.replace("0 30", "0 10").replace("13.83", "14.53")
+  expect run_shelf(table, weak_bath) == CommandResult { exit_code: 3, stdout }
 }
 
 test "leaving out --room is like giving 20 °C or a warmer night's, whatever the table covers"
     with scenarios {
   temperatures = each("0 20 40", "0 5 10", "0 5 19.9", "20.1 25 30", "30 35 40")
-  with_tool(() => {
-    write_file("table", samples.table_text.replace("0 20 40", temperatures))
-    for (cold, room) in [
-      ("-2", "20"),
-      ("5", "20"),
-      ("19.9", "20"),
-      ("20.1", "20.1"),
-      ("35", "35"),
-    ] {
-      command = "table brine stop --cold {cold}"
-      expect run_command(command) == run_command("{command} --room {room}")
-    }
-  })
+  table = table_text.replace("0 20 40", temperatures)
+  for (cold, room) in [("-2", "20"), ("5", "20"), ("19.9", "20"), ("20.1", "20.1"), ("35", "35")] {
+    expect run_shelves(table, [brine, stop_bath], "--cold {cold}")
+      == run_shelves(table, [brine, stop_bath], "--cold {cold} --room {room}")
+  }
 }
 
 fn expect_model(bottle: Bottle, cold: Int, room: Int, marks: Int? = none) {
   table = samples.sugar_text(bottle.pks.map(pk => "{pk}").join(" "))
-  recipe = "recipe: Syrup\nsugar: {bottle.grams} g\nwater to make: {bottle.millilitres} mL"
-  write_file("table", table)
-  write_file("syrup", recipe)
+  shelf = "recipe: Syrup\nsugar: {bottle.grams} g\nwater to make: {bottle.millilitres} mL"
   option = marks.map(each => " --marks {each}") else ""
   stdout = bottle.report(cold, room, marks else 1)
-  expect run_command("table syrup --cold {degrees(cold)} --room {degrees(room)}{option}")
+  expect run_shelf(table, shelf, "--cold {degrees(cold)} --room {degrees(room)}{option}")
     == CommandResult { exit_code: bottle.exit_code(cold, room), stdout }
 }
 
@@ -357,13 +328,11 @@ fn expect_model(bottle: Bottle, cold: Int, room: Int, marks: Int? = none) {
 test "the report matches a plain model, wherever the night and the room fall" with scenarios {
   pks = each([1.0, 0.5, 0.0], [0.0, 0.5, 1.0], [0.0, 1.0, 0.0], [1.0, 0.0, 1.0])
   temperatures = [-1, 0, 100, 200, 201]
-  with_tool(() => {
-    for at, cold in temperatures {
-      for room in temperatures[at..] {
-        expect_model(Bottle { pks, grams: 50.0, millilitres: 999 }, cold, room)
-      }
+  for at, cold in temperatures {
+    for room in temperatures[at..] {
+      expect_model(Bottle { pks, grams: 50.0, millilitres: 999 }, cold, room)
     }
-  })
+  }
 }
 
 // The fractions keep a bottle from being exactly saturated or exactly at the table's limit, where
@@ -377,10 +346,8 @@ test "the report matches that model for any bottle" (seed: u64) with scenarios {
   cold = rng.between(-10, 205)
   room = rng.between(cold, 210)
   marks = rng.between(1, 10.pow(rng.between(1, 3)))
-  with_tool(() => {
-    expect_model(Bottle { pks, grams, millilitres }, cold, room)
-    expect_model(Bottle { pks, grams, millilitres }, cold, room, marks)
-  })
+  expect_model(Bottle { pks, grams, millilitres }, cold, room)
+  expect_model(Bottle { pks, grams, millilitres }, cold, room, marks)
 }
 
 // A litre holds 0.1 g, so these need from 985 to 1,005 times their volume.
@@ -390,67 +357,44 @@ test "the report matches that model near the limit of dilution" (seed: u64) with
   grams = F64(millilitres * rng.between(985, 1005) / 1250) / 8.0 + 0.015625
   bottle = Bottle { pks: [3.0; 3], grams, millilitres }
   marks = rng.between(1, 1000)
-  with_tool(() => {
-    expect_model(bottle, 200, 200)
-    expect_model(bottle, 200, 200, marks)
-  })
+  expect_model(bottle, 200, 200)
+  expect_model(bottle, 200, 200, marks)
 }
 
-const example_shelf: [u8] = embed "../examples/shelf.txt"
-const example_report: [u8] = embed "../examples/report.txt"
+const example_shelf: Str = embed "../examples/shelf.txt"
+const example_report: Str = embed "../examples/report.txt"
 
 test "the example gives the report that's kept beside it" with scenarios {
-  scenarios.run(
-    main,
-    autostart: false,
-    files: [("t", samples.example_table), ("r", example_shelf)],
-    () => {
-      expect run_command(each("t r --cold 2", "t r --cold 2 --marks 1"))
-        == CommandResult { exit_code: 1, stdout: example_report.utf8_lossy() }
-    },
-  )
+  expect run_shelf(samples.example_table, example_shelf, each("--cold 2", "--cold 2 --marks 1"))
+    == CommandResult { exit_code: 1, stdout: example_report }
 }
 
 test "the exit code is 0 only if every recipe is clear" with scenarios {
-  with_tool(() => {
-    expect run_command("table stop").exit_code == 0
-    expect run_command("table syrup stop").exit_code == 3
-    expect run_command("table syrup brine stop").exit_code == 1
-  })
+  expect run_shelf(table_text, stop_bath).exit_code == 0
+  expect run_shelves(table_text, [syrup, stop_bath]).exit_code == 3
+  expect run_shelves(table_text, [syrup, brine, stop_bath]).exit_code == 1
 }
 
 // Word processors end a line with U+2028, and old Macs with CR alone.
 test "a comment doesn't hide the ingredient on the next line" with scenarios {
   ending = each("\u{2028}", "\r")
-  with_tool(() => {
-    write_file("pasted", "recipe: Brine\nwater to make: 1 L\n# The salt{ending}sylvite: 50 g\n")
-    expect run_command("table pasted") == run_command("table brine")
-  })
+  shelf = "recipe: Brine\nwater to make: 1 L\n# The salt{ending}sylvite: 50 g\n"
+  expect run_shelf(table_text, shelf) == run_shelf(table_text, brine)
 }
 
 test "files that are pasted with no-break spaces give the same report" with scenarios {
   recipe = " \n #Fizzy\nrecipe: Fizz\n baking soda: 50 g \nwater to make: 1 L\n"
   space = each("\u{a0}", "\u{202f}")
-  with_tool(() => {
-    write_file("typed", recipe)
-    write_file("pasted", recipe.replace(" ", space))
-    write_file("pasted_table", samples.table_text.replace(" ", space))
-    typed = run_command("table typed")
-    expect typed.exit_code == 1
-    expect run_command(each("table pasted", "pasted_table typed")) == typed
-  })
-}
-
-fn refused(message: Str) -> CommandResult {
-  CommandResult { exit_code: 2, stderr: "darkroom: {message}\n" }
+  typed = run_shelf(table_text, recipe)
+  expect typed.exit_code == 1
+  expect run_shelf(table_text, recipe.replace(" ", space)) == typed
+  expect run_shelf(table_text.replace(" ", space), recipe) == typed
 }
 
 test "an unbalanced reaction is refused, even if no recipe uses it" with scenarios {
-  with_tool(() => {
-    write_file("bad", samples.table_text.replace("HCO3- = H+ + CO3-2", "HCO3- = 2 H+ + CO3-2"))
-    expect run_command("bad stop")
-      == refused("bad:9: the charges don't balance: -1 on the left and 0 on the right")
-  })
+  table = table_text.replace("HCO3- = H+ + CO3-2", "HCO3- = 2 H+ + CO3-2")
+  expect run_shelf(table, stop_bath)
+    == refused("table:9: the charges don't balance: -1 on the left and 0 on the right")
 }
 
 test "a charge that's written as in a textbook is refused" with scenarios {
@@ -461,12 +405,10 @@ test "a charge that's written as in a textbook is refused" with scenarios {
   )
   advice = "write a larger charge after its sign, as in Mg+2 or SO4-2, "
     + "or mark a true single one with square brackets, as in [I3]-"
-  with_tool(() => {
-    write_file("bad", samples.ideal.table(ions, "solid: salt | {solid}"))
-    write_file("bath", "recipe: Bath\nsalt: {grams} g\nwater to make: 1 L\n")
-    expect run_command("bad bath")
-      == refused("bad:5: the charge of \"{name}\" is unclear: {advice}")
-  })
+  table = samples.ideal.table(ions, "solid: salt | {solid}")
+  shelf = "recipe: Bath\nsalt: {grams} g\nwater to make: 1 L\n"
+  expect run_shelf(table, shelf)
+    == refused("table:5: the charge of \"{name}\" is unclear: {advice}")
 }
 
 test "a true single charge can follow a digit" with scenarios {
@@ -476,7 +418,7 @@ test "a true single charge can follow a digit" with scenarios {
     chemical: ammonium nitrate | 80.04 | NH4+ + NO3-
     chemical: potassium triiodide | 419.81 | K+ + [I3]-
     """
-  recipe = """
+  shelf = """
     recipe: Single charges
     ammonium nitrate: 20 g
     potassium triiodide: 10 g
@@ -490,37 +432,30 @@ test "a true single charge can follow a digit" with scenarios {
       Dilution for 5.0 to 20.0 °C: none needed
 
     """
-  with_tool(() => {
-    write_file("table", samples.ideal.table("NH4+ NO3- K+ [I3]-", salts))
-    write_file("bath", recipe)
-    expect run_command("table bath") == CommandResult { exit_code: 0, stdout }
-  })
+  table = samples.ideal.table("NH4+ NO3- K+ [I3]-", salts)
+  expect run_shelf(table, shelf) == CommandResult { exit_code: 0, stdout }
 }
 
 test "a chemical whose name a recipe would take for a comment is refused" with scenarios {
-  with_tool(() => {
-    write_file("bad", samples.table_text.replace("sylvite", "#1 salt"))
-    write_file("salty", "recipe: Brine\n#1 salt: 50 g\nwater to make: 1 L\n")
-    result = run_command("bad salty")
-    expect result is CommandResult { exit_code: 2, stdout: "", .. }
-    expect result.stderr.starts_with("darkroom: bad:18: ")
-  })
+  table = table_text.replace("sylvite", "#1 salt")
+  shelf = "recipe: Brine\n#1 salt: 50 g\nwater to make: 1 L\n"
+  result = run_shelf(table, shelf)
+  expect result is CommandResult { exit_code: 2, stdout: "", .. }
+  expect result.stderr.starts_with("darkroom: table:18: ")
 }
 
 test "a bad file or option stops the run before anything is printed" with scenarios {
-  with_tool(() => {
-    write_file("empty", "")
-    expect run_command("table stop empty") == refused("empty: there's no recipe in this file")
-    expect run_command("table stop gone") == refused("gone: no such file or folder")
-    expect run_command(
-      each("table", "table stop --cold 1.25", "table stop --cold x", "table stop --room 4")
-    ) is CommandResult { exit_code: 2, stdout: "", .. }
-  })
+  expect run_shelves(table_text, [stop_bath, ""])
+    == refused("shelf2: there's no recipe in this file")
+  expect run_shelf(table_text, stop_bath, "gone") == refused("gone: no such file or folder")
+  expect run_shelves(table_text, []) is CommandResult { exit_code: 2, stdout: "", .. }
+  expect run_shelf(table_text, stop_bath, each("--cold 1.25", "--cold x", "--room 4"))
+    is CommandResult { exit_code: 2, stdout: "", .. }
 }
 
 test "a report that can't be printed isn't a success" with scenarios {
-  with_tool(() => {
-    process = start_command("table stop")
+  with_files(table_text, [stop_bath], operands => {
+    process = start_command(operands)
     process.close_output()
     expect process.wait_for_exit(1m) == 2
   })
@@ -536,12 +471,6 @@ const alkali_table = samples.soda_table(
     chemical: lithium carbonate | 73.89 | 2 Li+ + CO3-2
     """,
 )
-
-fn run_shelf(table: [u8], shelf: Str, options: Str = "--cold 4") -> CommandResult {
-  write_file("table", table)
-  write_file("shelf", shelf)
-  run_command("table shelf {options}")
-}
 
 test "a recipe with a swap is told how much to replace, and one without isn't" with scenarios {
   shelf = """
@@ -584,9 +513,7 @@ test "a recipe with a swap is told how much to replace, and one without isn't" w
       Dilution for 4.0 to 20.0 °C: add 1286 mL of water, to make 2286 mL
 
     """
-  with_tool(() => {
-    expect run_shelf(alkali_table, shelf) == CommandResult { exit_code: 1, stdout }
-  })
+  expect run_shelf(alkali_table, shelf, "--cold 4") == CommandResult { exit_code: 1, stdout }
 }
 
 test "a second swap begins once the first is used in full" with scenarios {
@@ -618,9 +545,8 @@ test "a second swap begins once the first is used in full" with scenarios {
         water to make: 1000 mL
 
     """
-  with_tool(() => {
-    expect run_shelf(samples.example_table, shelf) == CommandResult { exit_code: 1, stdout }
-  })
+  expect run_shelf(samples.example_table, shelf, "--cold 4")
+    == CommandResult { exit_code: 1, stdout }
 }
 
 test "a stand-in that brings out its own crystals only cures the weaker bath" with scenarios {
@@ -655,9 +581,8 @@ test "a stand-in that brings out its own crystals only cures the weaker bath" wi
       Swap for 4.0 to 20.0 °C: none found
 
     """
-  with_tool(() => {
-    expect run_shelf(samples.example_table, shelf) == CommandResult { exit_code: 1, stdout }
-  })
+  expect run_shelf(samples.example_table, shelf, "--cold 4")
+    == CommandResult { exit_code: 1, stdout }
 }
 
 test "a swapped recipe lists each name once, as the table spells it, before the note"
@@ -686,9 +611,7 @@ test "a swapped recipe lists each name once, as the table spells it, before the 
       Note: the table has no solid that Br- could form here.
 
     """
-  with_tool(() => {
-    expect run_shelf(alkali_table, shelf) == CommandResult { exit_code: 1, stdout }
-  })
+  expect run_shelf(alkali_table, shelf, "--cold 4") == CommandResult { exit_code: 1, stdout }
 }
 
 test "no swap is advised that the table can't judge" with scenarios {
@@ -720,9 +643,7 @@ test "no swap is advised that the table can't judge" with scenarios {
       Swap for 4.0 to 20.0 °C: none found
 
     """
-  with_tool(() => {
-    expect run_shelf(alkali_table, shelf) == CommandResult { exit_code: 1, stdout }
-  })
+  expect run_shelf(alkali_table, shelf, "--cold 4") == CommandResult { exit_code: 1, stdout }
 }
 
 test "a swap is uncertain if the night is beyond the table" with scenarios {
@@ -743,25 +664,23 @@ test "a swap is uncertain if the night is beyond the table" with scenarios {
       Swap for -2.0 to 20.0 °C: uncertain, since the table doesn't cover all of that
 
     """
-  with_tool(() => {
-    expect run_shelf(alkali_table, shelf, "--cold -2") == CommandResult { exit_code: 3, stdout }
-  })
+  expect run_shelf(alkali_table, shelf, "--cold -2") == CommandResult { exit_code: 3, stdout }
 }
 
 test "a bad swap is refused with its file and line" with scenarios {
   (swaps, message) = each(
     (
       "swap: sodium carbonate | potassium bicarbonate",
-      `shelf:3: "potassium bicarbonate" can't replace "sodium carbonate": `
+      `shelf1:3: "potassium bicarbonate" can't replace "sodium carbonate": `
         + "a swap may only change positive ions other than H+",
     ),
     (
       "swap: sodium carbonate | potassium carbonate\nswap: washing soda | potassium carbonate",
-      `shelf:4: "washing soda" isn't one of this recipe's ingredients`,
+      `shelf1:4: "washing soda" isn't one of this recipe's ingredients`,
     ),
   )
   shelf = "recipe: Soda\nsodium carbonate: 200 g\n{swaps}\nwater to make: 1 L\n"
-  with_tool(() => { expect run_shelf(alkali_table, shelf) == refused(message) })
+  expect run_shelf(alkali_table, shelf, "--cold 4") == refused(message)
 }
 
 test "a swap's line follows the dilution's, even for a mixture that can't be solved"
@@ -775,10 +694,8 @@ test "a swap's line follows the dilution's, even for a mixture that can't be sol
     """
   table = "{samples.unsolvable_text}\nsolid: salt | 100 | Na+ + Cl- | 0 0 0"
   shelf = "recipe: Brine\nsylvite: 50 g\nswap: sylvite | salt\nwater to make: 1 L"
-  with_tool(() => {
-    result = run_shelf(table, shelf, "--cold 20 --details")
-    expect result.exit_code == 3 and result.stdout.ends_with(ending)
-  })
+  result = run_shelf(table, shelf, "--cold 20 --details")
+  expect result.exit_code == 3 and result.stdout.ends_with(ending)
 }
 
 // The report has to be that of the recipe without its swaps, but for the model's lines.
@@ -799,7 +716,7 @@ fn expect_swap_model(seed: u64) {
 
 test "a swap matches a plain model, and the recipe that it prints exits with 0" (seed: u64)
     with scenarios {
-  with_tool(() => expect_swap_model(seed))
+  expect_swap_model(seed)
 }
 
 test "the water is rounded up to a mark, and a clear bottle still needs none" with scenarios {
@@ -826,10 +743,8 @@ test "the water is rounded up to a mark, and a clear bottle still needs none" wi
       Dilution for 4.0 to 20.0 °C: none needed
 
     """
-  with_tool(() => {
-    expect run_shelf(alkali_table, shelf, "--cold 4 --marks 50")
-      == CommandResult { exit_code: 1, stdout }
-  })
+  expect run_shelf(alkali_table, shelf, "--cold 4 --marks 50")
+    == CommandResult { exit_code: 1, stdout }
 }
 
 test "it's the water that's rounded, and not the volume to make or a swap's recipe" with scenarios {
@@ -852,10 +767,8 @@ test "it's the water that's rounded, and not the volume to make or a swap's reci
         water to make: 946 mL
 
     """
-  with_tool(() => {
-    expect run_shelf(alkali_table, shelf, "--cold 4 --marks 100")
-      == CommandResult { exit_code: 1, stdout }
-  })
+  expect run_shelf(alkali_table, shelf, "--cold 4 --marks 100")
+    == CommandResult { exit_code: 1, stdout }
 }
 
 test "water that's already on a mark stays as it is" with scenarios {
@@ -883,10 +796,8 @@ test "water that's already on a mark stays as it is" with scenarios {
       Dilution for 4.0 to 20.0 °C: add 60 mL of water, to make 1060 mL
 
     """
-  with_tool(() => {
-    expect run_shelf(alkali_table, shelf, "--cold 4 --marks 20")
-      == CommandResult { exit_code: 1, stdout }
-  })
+  expect run_shelf(alkali_table, shelf, "--cold 4 --marks 20")
+    == CommandResult { exit_code: 1, stdout }
 }
 
 test "the water is rounded up even if a lower mark is nearer" with scenarios {
@@ -904,10 +815,8 @@ test "the water is rounded up even if a lower mark is nearer" with scenarios {
       Dilution for 4.0 to 20.0 °C: add 1270 mL of water, to make 2270 mL
 
     """
-  with_tool(() => {
-    expect run_shelf(alkali_table, shelf, "--cold 4 --marks 10")
-      == CommandResult { exit_code: 1, stdout }
-  })
+  expect run_shelf(alkali_table, shelf, "--cold 4 --marks 10")
+    == CommandResult { exit_code: 1, stdout }
 }
 
 test "the water for an uncertain recipe is rounded too" with scenarios {
@@ -927,10 +836,8 @@ test "the water for an uncertain recipe is rounded too" with scenarios {
       Dilution for 4.0 to 20.0 °C: add 750 mL of water, to make 1250 mL
 
     """
-  with_tool(() => {
-    expect run_shelf(alkali_table, shelf, "--cold 4 --marks 250")
-      == CommandResult { exit_code: 3, stdout }
-  })
+  expect run_shelf(alkali_table, shelf, "--cold 4 --marks 250")
+    == CommandResult { exit_code: 3, stdout }
 }
 
 test "the limit of a thousand times the volume applies to the rounded water" with scenarios {
@@ -958,19 +865,15 @@ test "the limit of a thousand times the volume applies to the rounded water" wit
       Dilution for 4.0 to 20.0 °C: add 1000 mL of water, to make 1002 mL
 
     """
-  with_tool(() => {
-    expect run_shelf(alkali_table, shelf, "--cold 4 --marks 1000")
-      == CommandResult { exit_code: 1, stdout }
-  })
+  expect run_shelf(alkali_table, shelf, "--cold 4 --marks 1000")
+    == CommandResult { exit_code: 1, stdout }
 }
 
 test "marks that aren't a whole number from 1 to 1000 are refused" with scenarios {
   marks = each("0", "2.5", "1001", "-50", "50mL", "1e2", "99999999999999999999", "")
-  with_tool(() => {
-    result = run_command("table brine --marks {marks}")
-    expect result is CommandResult { exit_code: 2, stdout: "", .. }
-    expect result.stderr.contains("--marks")
-  })
+  result = run_shelf(table_text, brine, "--marks {marks}")
+  expect result is CommandResult { exit_code: 2, stdout: "", .. }
+  expect result.stderr.contains("--marks")
 }
 
 fn run_silver_bath(millilitres: Int, marks: Int) -> CommandResult {
@@ -986,25 +889,19 @@ fn advised_water(report: Str) -> Int? {
 // This bath needs 553 mL, but 750 or 1000 mL bring out its silver.
 test "the bottle is clear with the water that's advised, whatever the marks" (marks: Marks)
     with scenarios {
-  with_tool(() => {
-    water = advised_water(run_silver_bath(1000, marks).stdout) else panic("none was advised")
-    expect water % marks == 0 and water >= 553
-    expect run_silver_bath(1000 + water, 1).exit_code == 0
+  water = advised_water(run_silver_bath(1000, marks).stdout) else panic("none was advised")
+  expect water % marks == 0 and water >= 553
+  expect run_silver_bath(1000 + water, 1).exit_code == 0
 
-    rounded = 553.round_up(marks)
-    expect water == rounded or run_silver_bath(1000 + rounded, 1).exit_code == 1
-  })
+  rounded = 553.round_up(marks)
+  expect water == rounded or run_silver_bath(1000 + rounded, 1).exit_code == 1
 }
 
 test "a mark that would bring out crystals isn't advised" with scenarios {
-  with_tool(() => {
-    expect run_silver_bath(2000, 1).stdout.contains(" g of horn silver")
-    plain = run_silver_bath(1000, 1)
-    stdout =
-      plain.stdout.replace("553 mL of water, to make 1553", "80000 mL of water, to make 81000")
-    expect stdout != plain.stdout
-      and run_silver_bath(1000, 1000) == CommandResult { ..plain, stdout }
-  })
+  expect run_silver_bath(2000, 1).stdout.contains(" g of horn silver")
+  plain = run_silver_bath(1000, 1)
+  stdout = plain.stdout.replace("553 mL of water, to make 1553", "80000 mL of water, to make 81000")
+  expect stdout != plain.stdout and run_silver_bath(1000, 1000) == CommandResult { ..plain, stdout }
 }
 
 const toner_table = samples.soda_table(
@@ -1030,11 +927,9 @@ test "ferrocyanide can't be swapped for cyanide or ferricyanide" with scenarios 
     swap: potassium ferrocyanide | {stand_in}
     water to make: 1 L
     """
-  message = "shelf:3: \"{stand_in}\" can't replace \"potassium ferrocyanide\": "
+  message = "shelf1:3: \"{stand_in}\" can't replace \"potassium ferrocyanide\": "
     + "a swap may only change positive ions other than H+"
-  with_tool(() => {
-    expect run_shelf(toner_table, shelf, "--cold 0") == refused(message)
-  })
+  expect run_shelf(toner_table, shelf, "--cold 0") == refused(message)
 }
 
 test "sodium gives way to potassium beside a complex, and though it can form one" with scenarios {
@@ -1072,9 +967,7 @@ test "sodium gives way to potassium beside a complex, and though it can form one
         water to make: 1000 mL
 
     """
-  with_tool(() => {
-    expect run_shelf(toner_table, shelf, "--cold 0") == CommandResult { exit_code: 1, stdout }
-  })
+  expect run_shelf(toner_table, shelf, "--cold 0") == CommandResult { exit_code: 1, stdout }
 }
 
 const sulfate_table = samples.soda_table(
@@ -1165,9 +1058,7 @@ test "the tries stop before a stand-in that the table has no solubility for" wit
       Swap for 5.0 to 20.0 °C: none found, and the table has no solubility for potassium sulfate
 
     """
-  with_tool(() => {
-    expect run_shelf(sulfate_table, shelf, "") == CommandResult { exit_code: 1, stdout }
-  })
+  expect run_shelf(sulfate_table, shelf) == CommandResult { exit_code: 1, stdout }
 }
 
 const bromide_table = samples.soda_table(
@@ -1221,9 +1112,7 @@ test "a recipe that's exactly at the concentration limit is covered" with scenar
       Dilution for 5.0 to 20.0 °C: add 8474 mL of water, to make 11474 mL
 
     """
-  with_tool(() => {
-    expect run_shelf(bromide_table, shelf, "") == CommandResult { exit_code: 1, stdout }
-  })
+  expect run_shelf(bromide_table, shelf) == CommandResult { exit_code: 1, stdout }
 }
 
 const high_charge_table = samples.steady_water.table(
@@ -1258,10 +1147,7 @@ test "a salt of highly charged ions is clear if it can all dissolve" with scenar
       Dilution for 20.0 °C: add 967368 mL of water, to make 968368 mL
 
     """
-  with_tool(() => {
-    expect run_shelf(high_charge_table, shelf, "--cold 20")
-      == CommandResult { exit_code: 1, stdout }
-  })
+  expect run_shelf(high_charge_table, shelf, "--cold 20") == CommandResult { exit_code: 1, stdout }
 }
 
 const sparing_table =
@@ -1302,9 +1188,7 @@ test "a thousand times the volume is tried last" with scenarios {
       Dilution for 5.0 to 20.0 °C: add 996709 mL of water, to make 997709 mL
 
     """
-  with_tool(() => {
-    expect run_shelf(sparing_table, shelf, "") == CommandResult { exit_code: 1, stdout }
-  })
+  expect run_shelf(sparing_table, shelf) == CommandResult { exit_code: 1, stdout }
 }
 
 test "the last mark within the limit isn't advised if it's less than is needed" with scenarios {
@@ -1332,7 +1216,5 @@ test "the last mark within the limit isn't advised if it's less than is needed" 
       Dilution for 5.0 to 20.0 °C: none found, up to 1000 times the volume
 
     """
-  with_tool(() => {
-    expect run_shelf(sparing_table, shelf, "--marks 1000") == CommandResult { exit_code: 1, stdout }
-  })
+  expect run_shelf(sparing_table, shelf, "--marks 1000") == CommandResult { exit_code: 1, stdout }
 }

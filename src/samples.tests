@@ -81,6 +81,11 @@ pub const table_text = """
   solid: soda ice    | 300 | 2 Na+ + CO3-2 + 10 H2O | 1 0 -1
   """
 
+// Recipes for that table.
+pub const brine = "recipe: Brine\nsylvite: 50 g\nwater to make: 1 L\n"
+pub const stop_bath = "recipe: Stop bath\nvinegar: 5 g\nwater to make: 500 mL\n"
+pub const syrup = "recipe: Syrup\nvinegar: 1200 g\nwater to make: 1 L\n"
+
 // This leaves less free K+ and Cl- than a float can hold.
 pub const unsolvable_text = """
   {table_text}
