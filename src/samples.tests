@@ -56,6 +56,18 @@ pub fn soda_table(components: Str = "Na+ CO3-2", lines: Str = "") -> Text {
     """)
 }
 
+// Potassium carbonate has a solubility here, and lithium carbonate has none.
+pub const alkali_table = soda_table(
+  "Na+ K+ Li+ CO3-2 Br-",
+  """
+    solid: potassium carbonate hydrate | 330.46 | 4 K+ + 2 CO3-2 + 3 H2O | -2.44 -2.44 -2.44 -2.44
+    chemical: potassium carbonate | 138.21 | 2 K+ + CO3-2
+    chemical: potassium bicarbonate | 100.12 | K+ + HCO3-
+    chemical: potassium bromide | 119.00 | K+ + Br-
+    chemical: lithium carbonate | 73.89 | 2 Li+ + CO3-2
+    """,
+)
+
 // A made-up table, whose round numbers give answers that can be worked out by hand.
 pub const table_text = """
   temperatures: 0 20 40
