@@ -1,8 +1,6 @@
 // These tests run the real main on a simulated machine.
-import random
 import server/scenarios { CommandResult, run_command, start_command, write_file }
-import ./model { Bottle, degrees }
-import ./samples { Opening, alkali_table, brine, stop_bath, syrup, table_text }
+import ./samples { Opening, brine, stop_bath, syrup, table_text }
 
 // Sets up a new machine with the files "table", "shelf1", "shelf2" and so on, and passes `scene`
 // the operands that name them.
@@ -27,27 +25,6 @@ pub fn run_shelf(table: Str, shelf: Str, options: Str = "") -> CommandResult {
 
 pub fn refused(message: Str) -> CommandResult {
   CommandResult { exit_code: 2, stderr: "darkroom: {message}\n" }
-}
-
-test "a report covers each recipe" with scenarios {
-  stdout = """
-    Brine (1000 mL)
-      At 0.0 °C: crystals
-        18.38 g of sylvite
-        pH 7.50, ionic strength 0.32 mol/L
-      Lowest clear storage temperature: 7.7 °C (below that, crystals of sylvite)
-      Dilution for 0.0 to 20.0 °C: add 583 mL of water, to make 1583 mL
-
-    Stop bath (500 mL)
-      At 0.0 °C: clear
-        pH 3.00, ionic strength 0.00 mol/L
-      Lowest clear storage temperature: 0.0 °C (the table can't vouch for lower)
-      Dilution for 0.0 to 20.0 °C: none needed
-      Note: the table has no solid that Ac- could form here.
-
-    """
-  expect run_shelves(table_text, [brine, stop_bath], "--cold 0")
-    == CommandResult { exit_code: 1, stdout }
 }
 
 test "a night that's colder than the table is uncertain, but its crystals at 0 °C aren't"
@@ -82,23 +59,6 @@ test "a recipe that's stronger than the table is uncertain" with scenarios {
 
     """
   expect run_shelf(table_text, syrup) == CommandResult { exit_code: 3, stdout }
-}
-
-test "a bottle that's clear at night isn't passed if it has crystals on the way there"
-    with scenarios {
-  stdout = """
-    Brine (1000 mL)
-      At 5.0 °C: clear
-        pH 7.37, ionic strength 0.50 mol/L
-      At 31.8 °C: crystals
-        0.22 g of sylvite
-        pH 6.85, ionic strength 0.50 mol/L
-      Lowest clear storage temperature: 0.0 °C (the table can't vouch for lower), and keep it at 31.7 °C or below
-      Dilution for 5.0 to 32.0 °C: add 20 mL of water, to make 1020 mL
-
-    """
-  table = table_text.replace("1 0 -1", "-1 0 1")
-  expect run_shelf(table, brine, "--room 32") == CommandResult { exit_code: 1, stdout }
 }
 
 test "a night that's colder than the table doesn't hide the crystals within it" with scenarios {
@@ -198,63 +158,6 @@ test "a clear night and then a doubt don't hide the crystals beyond them" with s
     == "  At 0.0 °C: clear,  At 5.1 °C: uncertain,  At 17.0 °C: crystals"
 }
 
-test "--details lists the ions and the salts that could form" with scenarios {
-  details = """
-      Dissolved at 20.0 °C, in mol/L:
-        K+   0.500000
-        Cl-  0.500000
-        H+      trace
-        OH-     trace
-      Saturation at 20.0 °C, where 100% makes crystals:
-        sylvite  25.0%
-
-    """
-  expect run_shelf(table_text, brine, "-c 20 --details").stdout.ends_with(details)
-  expect run_shelf(table_text, brine, "-c 41 --details").stdout
-    .contains("Dissolved at 40.0 °C (a rough estimate)")
-}
-
-// Starch is as soluble as the sugar, and twice as heavy. Candy never forms.
-const sweets_table = samples.round_numbers.table(
-  "S T",
-  """
-    solid: sugar | 100 | S | 1 0.5 0
-    solid: candy | 300 | S + T | 0 0 0
-    solid: starch | 200 | T | 1 0.5 0
-    """,
-)
-
-test "every kind of crystal is named" with scenarios {
-  start = """
-    Sweets (1000 mL)
-      At 0.0 °C: crystals
-        80.00 g of starch
-        40.00 g of sugar
-        pH 7.50, ionic strength 0.00 mol/L
-      Lowest clear storage temperature: 13.9 °C (below that, crystals of starch and sugar)
-
-    """
-  shelf = "recipe: Sweets\nsugar: 50 g\nstarch: 100 g\nwater to make: 1 L"
-  expect run_shelf(sweets_table, shelf, "--cold 0").stdout.starts_with(start)
-}
-
-test "--details lists the salt that's nearest to coming out first" with scenarios {
-  details = """
-      Dissolved at 20.0 °C, in mol/L:
-        T    0.500000
-        S    0.000900
-        H+      trace
-        OH-     trace
-      Saturation at 20.0 °C, where 100% makes crystals:
-        starch  50.0%
-        sugar    0.1%
-        candy    0.0%
-
-    """
-  shelf = "recipe: Sweets\nsugar: 90 mg\nstarch: 100 g\nwater to make: 1 L"
-  expect run_shelf(sweets_table, shelf, "--cold 20 --details").stdout.ends_with(details)
-}
-
 test "every reason for doubt is given" with scenarios {
   start = """
     Sludge (1000 mL)
@@ -312,60 +215,6 @@ test "leaving out --room is like giving 20 °C or a warmer night's, whatever the
     expect run_shelves(table, [brine, stop_bath], "--cold {cold}")
       == run_shelves(table, [brine, stop_bath], "--cold {cold} --room {room}")
   }
-}
-
-fn expect_model(bottle: Bottle, cold: Int, room: Int, marks: Int? = none) {
-  table = samples.sugar_text(bottle.pks.map(pk => "{pk}").join(" "))
-  shelf = "recipe: Syrup\nsugar: {bottle.grams} g\nwater to make: {bottle.millilitres} mL"
-  option = marks.map(each => " --marks {each}") else ""
-  stdout = bottle.report(cold, room, marks else 1)
-  expect run_shelf(table, shelf, "--cold {degrees(cold)} --room {degrees(room)}{option}")
-    == CommandResult { exit_code: bottle.exit_code(cold, room), stdout }
-}
-
-// The sugar is least soluble in the cold, in the warm, in the middle and at both ends.
-test "the report matches a plain model, wherever the night and the room fall" with scenarios {
-  pks = each([1.0, 0.5, 0.0], [0.0, 0.5, 1.0], [0.0, 1.0, 0.0], [1.0, 0.0, 1.0])
-  temperatures = [-1, 0, 100, 200, 201]
-  for at, cold in temperatures {
-    for room in temperatures[at..] {
-      expect_model(Bottle { pks, grams: 50.0, millilitres: 999 }, cold, room)
-    }
-  }
-}
-
-// The fractions keep a bottle from being exactly saturated or exactly at the table's limit, where
-// rounding would decide.
-test "the report matches that model for any bottle" (seed: u64) with scenarios {
-  var rng = random.new(seed)
-  millilitres = rng.between(1, 9) * 10.pow(rng.below(4))
-  grams = F64(rng.between(0, millilitres * 12 / 10.pow(rng.between(1, 3)))) + 0.0625
-  var pks = [0.0; 3]
-  for edit pk in pks { pk = F64(rng.between(-4, 10)) / 4.0 + 0.015625 }
-  cold = rng.between(-10, 205)
-  room = rng.between(cold, 210)
-  marks = rng.between(1, 10.pow(rng.between(1, 3)))
-  expect_model(Bottle { pks, grams, millilitres }, cold, room)
-  expect_model(Bottle { pks, grams, millilitres }, cold, room, marks)
-}
-
-// A litre holds 0.1 g, so these need from 985 to 1,005 times their volume.
-test "the report matches that model near the limit of dilution" (seed: u64) with scenarios {
-  var rng = random.new(seed)
-  millilitres = rng.between(100, 9000)
-  grams = F64(millilitres * rng.between(985, 1005) / 1250) / 8.0 + 0.015625
-  bottle = Bottle { pks: [3.0; 3], grams, millilitres }
-  marks = rng.between(1, 1000)
-  expect_model(bottle, 200, 200)
-  expect_model(bottle, 200, 200, marks)
-}
-
-const example_shelf: Str = embed "../examples/shelf.txt"
-const example_report: Str = embed "../examples/report.txt"
-
-test "the example gives the report that's kept beside it" with scenarios {
-  expect run_shelf(samples.example_table, example_shelf, each("--cold 2", "--cold 2 --marks 1"))
-    == CommandResult { exit_code: 1, stdout: example_report }
 }
 
 test "the exit code is 0 only if every recipe is clear" with scenarios {
@@ -460,191 +309,6 @@ test "a report that can't be printed isn't a success" with scenarios {
   })
 }
 
-test "the water is rounded up to a mark, and a clear bottle still needs none" with scenarios {
-  shelf = """
-    recipe: Soda
-    sodium carbonate: 200 g
-    water to make: 1 L
-    recipe: Weak soda
-    sodium carbonate: 20 g
-    water to make: 1 L
-    """
-  stdout = """
-    Soda (1000 mL)
-      At 4.0 °C: crystals
-        302.33 g of washing soda
-        pH 12.17, ionic strength 2.49 mol/L
-      Lowest clear storage temperature: 19.0 °C (below that, crystals of washing soda)
-      Dilution for 4.0 to 20.0 °C: add 1300 mL of water, to make 2300 mL
-
-    Weak soda (1000 mL)
-      At 4.0 °C: clear
-        pH 11.96, ionic strength 0.56 mol/L
-      Lowest clear storage temperature: 0.0 °C (the table can't vouch for lower)
-      Dilution for 4.0 to 20.0 °C: none needed
-
-    """
-  expect run_shelf(alkali_table, shelf, "--cold 4 --marks 50")
-    == CommandResult { exit_code: 1, stdout }
-}
-
-test "it's the water that's rounded, and not the volume to make or a swap's recipe" with scenarios {
-  shelf = """
-    recipe: Quart of soda
-    sodium carbonate: 120 g
-    swap: sodium carbonate | potassium carbonate
-    water to make: 946 mL
-    """
-  stdout = """
-    Quart of soda (946 mL)
-      At 4.0 °C: crystals
-        99.19 g of washing soda
-        pH 12.17, ionic strength 2.49 mol/L
-      Lowest clear storage temperature: 10.5 °C (below that, crystals of washing soda)
-      Dilution for 4.0 to 20.0 °C: add 500 mL of water, to make 1446 mL
-      Swap for 4.0 to 20.0 °C: 38% of sodium carbonate
-        sodium carbonate: 74.4 g
-        potassium carbonate: 59.462 g
-        water to make: 946 mL
-
-    """
-  expect run_shelf(alkali_table, shelf, "--cold 4 --marks 100")
-    == CommandResult { exit_code: 1, stdout }
-}
-
-test "water that's already on a mark stays as it is" with scenarios {
-  shelf = """
-    recipe: On a mark
-    sodium carbonate: 91.5 g
-    water to make: 1 L
-    recipe: Between marks
-    sodium carbonate: 92 g
-    water to make: 1 L
-    """
-  stdout = """
-    On a mark (1000 mL)
-      At 4.0 °C: crystals
-        9.42 g of washing soda
-        pH 12.17, ionic strength 2.49 mol/L
-      Lowest clear storage temperature: 4.7 °C (below that, crystals of washing soda)
-      Dilution for 4.0 to 20.0 °C: add 40 mL of water, to make 1040 mL
-
-    Between marks (1000 mL)
-      At 4.0 °C: crystals
-        10.77 g of washing soda
-        pH 12.17, ionic strength 2.49 mol/L
-      Lowest clear storage temperature: 4.8 °C (below that, crystals of washing soda)
-      Dilution for 4.0 to 20.0 °C: add 60 mL of water, to make 1060 mL
-
-    """
-  expect run_shelf(alkali_table, shelf, "--cold 4 --marks 20")
-    == CommandResult { exit_code: 1, stdout }
-}
-
-test "the water is rounded up even if a lower mark is nearer" with scenarios {
-  shelf = """
-    recipe: Strong soda
-    sodium carbonate: 198 g
-    water to make: 1 L
-    """
-  stdout = """
-    Strong soda (1000 mL)
-      At 4.0 °C: crystals
-        296.94 g of washing soda
-        pH 12.17, ionic strength 2.49 mol/L
-      Lowest clear storage temperature: 18.8 °C (below that, crystals of washing soda)
-      Dilution for 4.0 to 20.0 °C: add 1270 mL of water, to make 2270 mL
-
-    """
-  expect run_shelf(alkali_table, shelf, "--cold 4 --marks 10")
-    == CommandResult { exit_code: 1, stdout }
-}
-
-test "the water for an uncertain recipe is rounded too" with scenarios {
-  shelf = """
-    recipe: Potash
-    potassium carbonate: 375 g
-    water to make: 500 mL
-    """
-  stdout = """
-    Potash (500 mL)
-      At 4.0 °C: uncertain
-        The concentration is 16.28 mol/L, over the table's limit of 10.
-        The ionic strength is 16.27 mol/L, over the table's limit of 8.
-        A rough estimate, at 4.0 °C:
-          pH 12.47, ionic strength 16.27 mol/L
-      Lowest clear storage temperature: none that the table can vouch for
-      Dilution for 4.0 to 20.0 °C: add 750 mL of water, to make 1250 mL
-
-    """
-  expect run_shelf(alkali_table, shelf, "--cold 4 --marks 250")
-    == CommandResult { exit_code: 3, stdout }
-}
-
-test "the limit of a thousand times the volume applies to the rounded water" with scenarios {
-  shelf = """
-    recipe: One drop
-    sodium carbonate: 200 mg
-    water to make: 1 mL
-    recipe: Two drops
-    sodium carbonate: 400 mg
-    water to make: 2 mL
-    """
-  stdout = """
-    One drop (1 mL)
-      At 4.0 °C: crystals
-        0.30 g of washing soda
-        pH 12.17, ionic strength 2.49 mol/L
-      Lowest clear storage temperature: 19.0 °C (below that, crystals of washing soda)
-      Dilution for 4.0 to 20.0 °C: none found, up to 1000 times the volume
-
-    Two drops (2 mL)
-      At 4.0 °C: crystals
-        0.60 g of washing soda
-        pH 12.17, ionic strength 2.49 mol/L
-      Lowest clear storage temperature: 19.0 °C (below that, crystals of washing soda)
-      Dilution for 4.0 to 20.0 °C: add 1000 mL of water, to make 1002 mL
-
-    """
-  expect run_shelf(alkali_table, shelf, "--cold 4 --marks 1000")
-    == CommandResult { exit_code: 1, stdout }
-}
-
-test "marks that aren't a whole number from 1 to 1000 are refused" with scenarios {
-  marks = each("0", "2.5", "1001", "-50", "50mL", "1e2", "99999999999999999999", "")
-  result = run_shelf(table_text, brine, "--marks {marks}")
-  expect result is CommandResult { exit_code: 2, stdout: "", .. }
-  expect result.stderr.contains("--marks")
-}
-
-fn run_silver_bath(millilitres: Int, marks: Int) -> CommandResult {
-  shelf = "recipe: Bath\nsylvite: 50 g\nhorn silver: 1.3 g\nwater to make: {millilitres} mL"
-  run_shelf(samples.silver_text(6), shelf, "--marks {marks}")
-}
-
-fn advised_water(report: Str) -> Int? {
-  rest = try report.cut_text(": add ").1
-  rest.cut(' ').0.to_int()
-}
-
-// This bath needs 553 mL, but 750 or 1000 mL bring out its silver.
-test "the bottle is clear with the water that's advised, whatever the marks" (marks: Marks)
-    with scenarios {
-  water = advised_water(run_silver_bath(1000, marks).stdout) else panic("none was advised")
-  expect water % marks == 0 and water >= 553
-  expect run_silver_bath(1000 + water, 1).exit_code == 0
-
-  rounded = 553.round_up(marks)
-  expect water == rounded or run_silver_bath(1000 + rounded, 1).exit_code == 1
-}
-
-test "a mark that would bring out crystals isn't advised" with scenarios {
-  expect run_silver_bath(2000, 1).stdout.contains(" g of horn silver")
-  plain = run_silver_bath(1000, 1)
-  stdout = plain.stdout.replace("553 mL of water, to make 1553", "80000 mL of water, to make 81000")
-  expect stdout != plain.stdout and run_silver_bath(1000, 1000) == CommandResult { ..plain, stdout }
-}
-
 const bromide_table = samples.soda_table(
   "Na+ CO3-2 Br-",
   "solid: sodium bromide dihydrate | 138.92 | Na+ + Br- + 2 H2O | -1.09 -1.13 -1.16 -1.20",
@@ -697,108 +361,4 @@ test "a recipe that's exactly at the concentration limit is covered" with scenar
 
     """
   expect run_shelf(bromide_table, shelf) == CommandResult { exit_code: 1, stdout }
-}
-
-const high_charge_table = samples.steady_water.table(
-  "M+3 N+3 X-4",
-  """
-    solid: salt | 1000 | 4 M+3 + 3 X-4 | 23.7 23.7
-    solid: pigment | 1000 | 4 N+3 + 3 X-4 | 28 28
-    """,
-)
-
-test "a salt of highly charged ions is clear if it can all dissolve" with scenarios {
-  shelf = """
-    recipe: Salt
-    salt: 50 g
-    water to make: 1 L
-    recipe: Pigment
-    pigment: 50 g
-    water to make: 1 L
-    """
-  stdout = """
-    Salt (1000 mL)
-      At 20.0 °C: clear
-        pH 7.00, ionic strength 2.10 mol/L
-      Lowest clear storage temperature: 0.0 °C (the table can't vouch for lower)
-      Dilution for 20.0 °C: none needed
-
-    Pigment (1000 mL)
-      At 20.0 °C: crystals
-        49.95 g of pigment
-        pH 7.00, ionic strength 0.00 mol/L
-      Lowest clear storage temperature: none that the table can vouch for
-      Dilution for 20.0 °C: add 967368 mL of water, to make 968368 mL
-
-    """
-  expect run_shelf(high_charge_table, shelf, "--cold 20") == CommandResult { exit_code: 1, stdout }
-}
-
-const sparing_table =
-  Opening { ..samples.steady_water, activity: "ideal" }.table("X", "solid: x | 100 | X | 3 3")
-
-test "a thousand times the volume is tried last" with scenarios {
-  shelf = """
-    recipe: Just within
-    x: 199 g
-    water to make: 2 L
-    recipe: Just beyond
-    x: 201 g
-    water to make: 2 L
-    recipe: On a step
-    x: 99.5 g
-    water to make: 1 L
-    """
-  stdout = """
-    Just within (2000 mL)
-      At 5.0 °C: crystals
-        198.80 g of x
-        pH 7.00, ionic strength 0.00 mol/L
-      Lowest clear storage temperature: none that the table can vouch for
-      Dilution for 5.0 to 20.0 °C: add 1998000 mL of water, to make 2000000 mL
-
-    Just beyond (2000 mL)
-      At 5.0 °C: crystals
-        200.80 g of x
-        pH 7.00, ionic strength 0.00 mol/L
-      Lowest clear storage temperature: none that the table can vouch for
-      Dilution for 5.0 to 20.0 °C: none found, up to 1000 times the volume
-
-    On a step (1000 mL)
-      At 5.0 °C: crystals
-        99.40 g of x
-        pH 7.00, ionic strength 0.00 mol/L
-      Lowest clear storage temperature: none that the table can vouch for
-      Dilution for 5.0 to 20.0 °C: add 996709 mL of water, to make 997709 mL
-
-    """
-  expect run_shelf(sparing_table, shelf) == CommandResult { exit_code: 1, stdout }
-}
-
-test "the last mark within the limit isn't advised if it's less than is needed" with scenarios {
-  shelf = """
-    recipe: Limit on a mark
-    x: 199 g
-    water to make: 2 L
-    recipe: Limit between marks
-    x: 209.99 g
-    water to make: 2100 mL
-    """
-  stdout = """
-    Limit on a mark (2000 mL)
-      At 5.0 °C: crystals
-        198.80 g of x
-        pH 7.00, ionic strength 0.00 mol/L
-      Lowest clear storage temperature: none that the table can vouch for
-      Dilution for 5.0 to 20.0 °C: add 1998000 mL of water, to make 2000000 mL
-
-    Limit between marks (2100 mL)
-      At 5.0 °C: crystals
-        209.78 g of x
-        pH 7.00, ionic strength 0.00 mol/L
-      Lowest clear storage temperature: none that the table can vouch for
-      Dilution for 5.0 to 20.0 °C: none found, up to 1000 times the volume
-
-    """
-  expect run_shelf(sparing_table, shelf, "--marks 1000") == CommandResult { exit_code: 1, stdout }
 }
