@@ -68,6 +68,9 @@ pub const alkali_table = soda_table(
     """,
 )
 
+pub const hard_water_table =
+  soda_table("Na+ Ca+2 CO3-2", "solid: calcite | 100.09 | Ca+2 + CO3-2 | 8.38 8.41 8.45 8.51")
+
 // A made-up table, whose round numbers give answers that can be worked out by hand.
 pub const table_text = """
   temperatures: 0 20 40

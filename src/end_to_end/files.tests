@@ -1,7 +1,9 @@
 // How the command reads tables and recipes, and which ones it refuses.
 import server/scenarios { CommandResult }
-import /src/main { refused, run_shelf }
-import /src/samples { brine, stop_bath, table_text }
+import /src/main { refused, run_shelf, run_shelves }
+import /src/samples { brine, hard_water_table, stop_bath, table_text }
+
+const soda = "recipe: Soda\nsodium carbonate: 150 g\nwater to make: 1 L\n"
 
 // Word processors end a line with U+2028, and old Macs with CR alone.
 test "a comment doesn't hide the ingredient on the next line" with scenarios {
@@ -23,6 +25,12 @@ test "an unbalanced reaction is refused, even if no recipe uses it" with scenari
   table = table_text.replace("HCO3- = H+ + CO3-2", "HCO3- = 2 H+ + CO3-2")
   expect run_shelf(table, stop_bath)
     == refused("table:9: the charges don't balance: -1 on the left and 0 on the right")
+}
+
+test "an unbalanced chemical is refused, even if no recipe uses it" with scenarios {
+  table = "{hard_water_table}\nchemical: bad lime | 57 | Ca+2 + OH-"
+  expect run_shelf(table, soda)
+    == refused("table:11: the charges don't balance: 0 on the left and 1 on the right")
 }
 
 test "a charge that's written as in a textbook is refused" with scenarios {
@@ -70,4 +78,10 @@ test "a chemical whose name a recipe would take for a comment is refused" with s
   result = run_shelf(table, shelf)
   expect result is CommandResult { exit_code: 2, stdout: "", .. }
   expect result.stderr.starts_with("darkroom: table:18: ")
+}
+
+test "an ingredient that the table lacks is refused with its own file and line" with scenarios {
+  developer = "recipe: Developer\nmetol: 3 g\nwater to make: 1 L\n"
+  expect run_shelves(hard_water_table, [soda, developer])
+    == refused(`shelf2:2: the table has no chemical or solid called "metol"`)
 }

@@ -3,7 +3,7 @@ import random
 import server/scenarios { CommandResult }
 import /src/main { run_shelf, run_shelves }
 import /src/model { Bottle, degrees }
-import /src/samples { brine, stop_bath, table_text }
+import /src/samples { Opening, brine, stop_bath, table_text }
 
 const example_shelf: Str = embed "../../examples/shelf.txt"
 const example_report: Str = embed "../../examples/report.txt"
@@ -93,6 +93,92 @@ test "a bottle that's clear at night isn't passed if it has crystals on the way 
   expect run_shelf(table, brine, "--room 32") == CommandResult { exit_code: 1, stdout }
 }
 
+test "one salt can set the bottom of the storage range, and another its top" with scenarios {
+  opening = Opening {
+    ..samples.ideal,
+    temperatures: "0 40",
+    water_pks: "14.94 13.53",
+    max_strength: 8.0,
+  }
+
+  salts = """
+    solid: warm salt | 100 | K+ + X- | -0.7 0.5
+    solid: sugar | 200 | S | 0.9 -0.3
+    """
+  shelf = """
+    recipe: Two-sided bath
+    warm salt: 85 g
+    sugar: 50 g
+    water to make: 1 L
+    """
+  stdout = """
+    Two-sided bath (1000 mL)
+      At 12.0 °C: clear
+        pH 7.24, ionic strength 0.85 mol/L
+      At 26.9 °C: crystals
+        0.10 g of warm salt
+        pH 6.98, ionic strength 0.85 mol/L
+      Lowest clear storage temperature: 9.0 °C (below that, crystals of sugar), and keep it at 26.8 °C or below
+      Dilution for 12.0 to 32.0 °C: add 188 mL of water, to make 1188 mL
+
+    """
+  expect run_shelf(opening.table("K+ X- S", salts), shelf, "--cold 12 --room 32")
+    == CommandResult { exit_code: 1, stdout }
+}
+
+test "a night above 20 °C is the room's temperature too, so crystals at 20 °C don't count"
+    with scenarios {
+  shelf = """
+    recipe: Strong soda
+    sodium carbonate: 240 g
+    water to make: 1 L
+    """
+  stdout = """
+    Strong soda (1000 mL)
+      At 25.0 °C: clear
+        pH 11.80, ionic strength 6.78 mol/L
+      Lowest clear storage temperature: 22.1 °C (below that, crystals of washing soda)
+      Dilution for 25.0 °C: none needed
+
+    """
+  expect run_shelf(samples.soda_table(), shelf, "--cold 25")
+    == CommandResult { exit_code: 0, stdout }
+}
+
+test "a trace of sediment decides the storage range and the water, as any crystals do"
+    with scenarios {
+  hard = """
+    recipe: Soda in hard water
+    sodium carbonate: 150 g
+    calcite: 5 mg
+    water to make: 1 L
+    """
+  soft = """
+    recipe: Soda
+    sodium carbonate: 150 g
+    water to make: 1 L
+    """
+  stdout = """
+    Soda in hard water (1000 mL)
+      At 6.5 °C: crystals
+        130.89 g of washing soda
+        less than 0.01 g of calcite
+        pH 12.12, ionic strength 2.87 mol/L
+      Lowest clear storage temperature: none that the table can vouch for
+      Dilution for 6.5 to 18.0 °C: add 54188 mL of water, to make 55188 mL
+
+    Soda (1000 mL)
+      At 6.5 °C: crystals
+        130.89 g of washing soda
+        pH 12.12, ionic strength 2.87 mol/L
+      Lowest clear storage temperature: 13.6 °C (below that, crystals of washing soda)
+      Dilution for 6.5 to 18.0 °C: add 480 mL of water, to make 1480 mL
+
+    """
+  expect run_shelves(samples.hard_water_table, [hard, soft], "-c 6.5 -r 18")
+    == CommandResult { exit_code: 1, stdout }
+}
+
 test "a salt of highly charged ions is clear if it can all dissolve" with scenarios {
   shelf = """
     recipe: Salt
@@ -151,6 +237,46 @@ test "--details lists the salt that's nearest to coming out first" with scenario
     """
   shelf = "recipe: Sweets\nsugar: 90 mg\nstarch: 100 g\nwater to make: 1 L"
   expect run_shelf(sweets_table, shelf, "--cold 20 --details").stdout.ends_with(details)
+}
+
+test "--details follows the note, and is for the liquid that the crystals leave" with scenarios {
+  opening = Opening { ..samples.ideal, temperatures: "0 20", water_pks: "15 14", max_strength: 8.0 }
+  substances = """
+    solid: salt | 100 | K+ + X- | 1 0
+    solid: sugar | 200 | S | 0 0
+    chemical: acid | 100 | H+ + X-
+    chemical: dye | 250 | Q
+    """
+  shelf = """
+    recipe: Sour brine
+    salt: 45 g
+    acid: 30 g
+    sugar: 80 g
+    dye: 1 g
+    water to make: 1 L
+    """
+  stdout = """
+    Sour brine (1000 mL)
+      At 0.0 °C: crystals
+        25.00 g of salt
+        pH 0.52, ionic strength 0.50 mol/L
+      Lowest clear storage temperature: 10.3 °C (below that, crystals of salt)
+      Dilution for 0.0 to 20.0 °C: add 847 mL of water, to make 1847 mL
+      Note: the table has no solid that Q could form here.
+      Dissolved at 0.0 °C, in mol/L:
+        X-   0.500000
+        S    0.400000
+        H+   0.300000
+        K+   0.200000
+        Q    0.004000
+        OH-     trace
+      Saturation at 0.0 °C, where 100% makes crystals:
+        salt   100.0%
+        sugar   40.0%
+
+    """
+  expect run_shelf(opening.table("K+ X- S Q", substances), shelf, "--cold 0 --details")
+    == CommandResult { exit_code: 1, stdout }
 }
 
 // The sugar is least soluble in the cold, in the warm, in the middle and at both ends.
