@@ -4,12 +4,13 @@ import io
 import system
 import ./constants { Celsius, Constants }
 import ./constants_file
+import ./dilutions { Marks }
 import ./entries { Mistake }
 import ./forecasts { Verdict }
 import ./outlooks { Outlook }
 import ./recipes { Recipe }
 import ./report
-import ./storage { Marks }
+import ./storage
 
 // Predicts which salts will crystallize from darkroom stock solutions in the cold.
 // Exits with 0 if all stay clear, 1 if any has crystals, and otherwise 3 if any is uncertain.

@@ -1,9 +1,10 @@
 // All that's reported about one recipe.
 import ./constants { Celsius, Constants }
 import ./cures { Cure }
+import ./dilutions { Marks }
 import ./forecasts { Forecast, Verdict }
 import ./recipes { Recipe }
-import ./storage { Marks, Span }
+import ./storage { Span }
 
 // The temperatures that a bottle will see: from the coldest night up to room temperature. If the
 // room's isn't given, it's 20 °C, or the night's if that's warmer.
@@ -118,7 +119,7 @@ pub fn Outlook.new(known: Constants, recipe: Recipe, expected: Span, marks: Mark
   claim (result.water == 0) == (result.verdict() == :clear)
 
   // It's a whole number of marks, and never less than is advised without them.
-  spec unrounded = storage.water_needed(known, recipe, expected)
+  spec unrounded = dilutions.water_needed(known, recipe, expected)
   claim if result.water is some(water) {
     water % marks == 0 and unrounded is some(least) and least <= water
   }
@@ -137,7 +138,7 @@ pub fn Outlook.new(known: Constants, recipe: Recipe, expected: Span, marks: Mark
   // volume.
   claim every water in 0..(result.water else (999 * recipe.volume)) {
     if water % marks == 0 {
-      storage.is_nearly_ruled_out(known, recipe, recipe.volume + water, expected)
+      dilutions.is_nearly_ruled_out(known, recipe, recipe.volume + water, expected)
     }
   }
 
@@ -182,7 +183,7 @@ pub fn Outlook.new(known: Constants, recipe: Recipe, expected: Span, marks: Mark
     night,
     on_the_way,
     past_doubt,
-    water: storage.water_to_pour(known, recipe, expected, marks),
+    water: dilutions.water_to_pour(known, recipe, expected, marks),
     cure: if recipe.swaps.is_empty() { none } else { cures.find(known, recipe, expected) },
     keeping: clear.map(span => Keeping {
       span,

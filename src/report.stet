@@ -2,6 +2,7 @@
 import unicode
 import ./constants { Constants }
 import ./cures { Cure }
+import ./dilutions
 import ./forecasts { Contents, Doubt, Forecast }
 import ./outlooks { Keeping, Outlook }
 import ./recipes { Recipe }
@@ -57,7 +58,7 @@ fn water_text(known: Constants, recipe: Recipe, outlook: Outlook) -> Text {
   match outlook.water {
     some(0) => "none needed"
     some(water) => "add {water} mL of water, to make {recipe.volume + water} mL"
-    none if is_covered => "none found, up to {storage.max_dilution} times the volume"
+    none if is_covered => "none found, up to {dilutions.max_dilution} times the volume"
     none => not_covered
   }
 }

@@ -155,87 +155,3 @@ pub fn first_crystals(known: Constants, recipe: Recipe, span: Span) -> Celsius? 
 
   none
 }
-
-// The search for a dilution ends at this many times the recipe's volume.
-pub const max_dilution = 1000
-
-// Whether the bottle isn't clear over the span at some volume that's within 1% below this one.
-pub spec fn is_nearly_ruled_out(
-  known: Constants,
-  recipe: Recipe,
-  millilitres: Int,
-  span: Span,
-) -> Bool {
-  require millilitres <= 1000 * recipe.volume
-
-  any tried in recipe.volume..millilitres + 1 {
-    100 * (millilitres - tried) < tried and not stays_clear(known, recipe, tried, span)
-  }
-}
-
-// The mL between a graduate's marks.
-pub type Marks = Int where 1 <= it <= 1000
-
-// The fewest mL of added water that keep the bottle clear over the whole span, to within 1% of the
-// final volume. Water shifts the pH and can bring a solid out, so this doesn't bisect either. It
-// only tries amounts that are on a mark, from `least` up, and ends with the last within the limit.
-pub fn water_needed(
-  known: Constants,
-  recipe: Recipe,
-  span: Span,
-  marks: Marks = 1,
-  least: Int = 0,
-) -> Int? {
-  require span.low <= span.high and 0 <= least <= 999 * recipe.volume
-
-  claim if result is some(water) {
-    least <= water <= 999 * recipe.volume
-      and water % marks == 0
-      and stays_clear(known, recipe, recipe.volume + water, span)
-  }
-
-  // It's the first of those marks just when that one will do.
-  spec first = least.round_up(marks)
-  claim (result == first)
-    == (first <= 999 * recipe.volume and stays_clear(known, recipe, recipe.volume + first, span))
-
-  // The search passes over no 1% stretch of volumes that would all have done.
-  claim every water in least..(result else (999 * recipe.volume)) {
-    if water % marks == 0 {
-      is_nearly_ruled_out(known, recipe, recipe.volume + water, span)
-    }
-  }
-
-  // It only gives up if the last of those marks within the limit won't do.
-  spec last_mark = 999 * recipe.volume / marks * marks
-  claim if result is none and least <= last_mark {
-    not stays_clear(known, recipe, recipe.volume + last_mark, span)
-  }
-
-  most = (max_dilution - 1) * recipe.volume / marks * marks
-  var water = least.round_up(marks), suspect = span.low
-  while water <= most {
-    // Each volume that fails stands for those that the step after it passes over.
-    invariant every passed in least..min(water, 999 * recipe.volume + 1) {
-      if passed % marks == 0 {
-        is_nearly_ruled_out(known, recipe, recipe.volume + passed, span)
-      }
-    }
-
-    millilitres = recipe.volume + water
-    suspect = trouble_from(known, recipe, millilitres, span, suspect) else return water
-    if water == most { break }
-    water = min((water + max(millilitres / 100, 1)).round_up(marks), most)
-  }
-
-  none
-}
-
-// The water that's needed, rounded up to a mark. The extra can bring a solid out, and then it's a
-// later mark at which the bottle is clear again.
-pub fn water_to_pour(known: Constants, recipe: Recipe, span: Span, marks: Marks) -> Int? {
-  require span.low <= span.high
-
-  least = try water_needed(known, recipe, span)
-  if least % marks == 0 { least } else { water_needed(known, recipe, span, marks, least) }
-}

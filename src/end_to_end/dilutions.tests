@@ -1,10 +1,10 @@
 // The command's advice on water: rounding it to marks, and the limit of 1,000 times the volume.
 import random
 import server/scenarios { CommandResult }
+import /src/dilutions { Marks }
 import /src/main { run_shelf }
 import /src/model { Bottle }
 import /src/samples { Opening, alkali_table, brine, table_text }
-import /src/storage { Marks }
 import ./reports { expect_model }
 
 const sparing_table =
