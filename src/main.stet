@@ -10,7 +10,6 @@ import ./forecasts { Verdict }
 import ./outlooks { Outlook }
 import ./recipes { Recipe }
 import ./report
-import ./storage
 
 // Predicts which salts will crystallize from darkroom stock solutions in the cold.
 // Exits with 0 if all stay clear, 1 if any has crystals, and otherwise 3 if any is uncertain.

@@ -1,7 +1,7 @@
 // All that's reported about one recipe.
 import ./constants { Celsius, Constants }
 import ./cures { Cure }
-import ./dilutions { Marks }
+import ./dilutions { Marks, water_limit }
 import ./forecasts { Forecast, Verdict }
 import ./recipes { Recipe }
 import ./storage { Span }
@@ -112,7 +112,7 @@ pub fn Outlook.new(known: Constants, recipe: Recipe, expected: Span, marks: Mark
 
   // With the advised water, it stays clear from the room down to the night.
   claim if result.water is some(water) {
-    0 <= water <= 999 * recipe.volume
+    0 <= water <= water_limit(recipe)
       and storage.stays_clear(known, recipe, recipe.volume + water, expected)
   }
 
@@ -130,13 +130,13 @@ pub fn Outlook.new(known: Constants, recipe: Recipe, expected: Span, marks: Mark
   claim if unrounded is some(least) {
     rounded = least.round_up(marks)
     (result.water == rounded)
-      == (rounded <= 999 * recipe.volume
+      == (rounded <= water_limit(recipe)
         and storage.stays_clear(known, recipe, recipe.volume + rounded, expected))
   }
 
   // No lower mark would do, to within 1%. If none is advised, that goes for up to 1,000 times the
   // volume.
-  claim every water in 0..(result.water else (999 * recipe.volume)) {
+  claim every water in 0..(result.water else water_limit(recipe)) {
     if water % marks == 0 {
       dilutions.is_nearly_ruled_out(known, recipe, recipe.volume + water, expected)
     }
@@ -145,10 +145,10 @@ pub fn Outlook.new(known: Constants, recipe: Recipe, expected: Span, marks: Mark
   // "None found" is never said if 1,000 times the volume stays clear. With marks, that goes for the
   // last one within the limit, unless it's less than is advised without them.
   claim if marks == 1 and result.water is none {
-    not storage.stays_clear(known, recipe, 1000 * recipe.volume, expected)
+    not storage.stays_clear(known, recipe, recipe.volume + water_limit(recipe), expected)
   }
 
-  spec last_mark = 999 * recipe.volume / marks * marks
+  spec last_mark = water_limit(recipe) / marks * marks
   claim if result.water is none and unrounded is some(least) and least <= last_mark {
     not storage.stays_clear(known, recipe, recipe.volume + last_mark, expected)
   }
