@@ -1,6 +1,6 @@
 // A table of acid and solubility constants, with each substance written in terms of its components.
 import ./entries
-import ./fractions { Fraction }
+import ./numbers { Number }
 import ./reactions { Charge, Term }
 
 pub type Celsius = Decimal(1)
@@ -11,7 +11,7 @@ pub type Listed = Celsius where -50 <= it <= 100
 pub type Temperatures = List<Listed>
   where it.size >= 2 and every i in 1..it.size { it[i - 1] < it[i] }
 
-pub type MolarMass = F64 where 1.0 <= it <= 100_000.0
+pub type MolarMass = Number where 1.0 <= it.rounded <= 100_000.0
 
 // How a substance is put together from the components. The log of its activity, or of a solid's
 // saturation, is `log_k` plus the logs of the components' activities, each times its count.
@@ -26,7 +26,6 @@ pub data Species { name: Text, charge: Charge, formula: Formula }
 pub data Substance {
   name: Text,
   molar_mass: MolarMass,
-  exact_mass: Fraction,  // The same, before it was rounded to a float.
   products: List<Term>,  // What it dissolves into, as the table writes it.
   formula: Formula,
 }
@@ -38,12 +37,9 @@ pub type ActivityModel = ideal | debye_huckel
 // The position of H+ among the components.
 pub const proton = 0
 
-// In mol/L, both as it's written and as the nearest float.
-pub data Limit { exact: Fraction, rounded: F64 }
-
 pub data Constants {
   temperatures: Temperatures,
-  max_concentration: Limit,  // The mol/L of all the components but H+ together.
+  max_concentration: Number,  // The mol/L of all the components but H+ together.
   max_ionic_strength: F64,
   activity: ActivityModel,
   component_count: Size,

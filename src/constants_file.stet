@@ -1,10 +1,10 @@
 // Reads a table of constants. README.md describes the format.
 import ./constants {
-  ActivityModel, Celsius, Constants, Formula, Limit, Listed, MolarMass, Species, Substance,
-  Temperatures, proton,
+  ActivityModel, Celsius, Constants, Formula, Listed, MolarMass, Species, Substance, Temperatures,
+  proton,
 }
 import ./entries { Entry, Mistake }
-import ./fractions { Fraction }
+import ./numbers { Number }
 import ./reactions { Reaction, Term }
 import ./recipes
 
@@ -75,8 +75,8 @@ fn read_settings(lines: [Entry]) -> Constants {
   species = read_components(setting(lines, "components"), temperatures.size)
   Constants {
     temperatures,
-    max_concentration: read_limit(setting(lines, "max concentration")),
-    max_ionic_strength: read_limit(setting(lines, "max ionic strength")).rounded,
+    max_concentration: read_exact_limit(setting(lines, "max concentration")),
+    max_ionic_strength: read_limit(setting(lines, "max ionic strength")),
     activity: read_activity(setting(lines, "activity")),
     component_count: species.size,
     species,
@@ -110,14 +110,15 @@ fn read_temperatures(entry: Entry) -> Temperatures {
   Temperatures.of(temperatures) else fail entry.mistake("a table needs at least two temperatures")
 }
 
-fn read_limit(entry: Entry) -> Limit {
-  if entry.value.to_float() is some(rounded)
-      and rounded > 0.0
-      and Fraction.read(entry.value) is some(exact) {
-    return Limit { exact, rounded }
-  }
+const bad_limit = "the limit has to be a number above 0, in mol/L"
 
-  fail entry.mistake("the limit has to be a number above 0, in mol/L")
+fn read_limit(entry: Entry) -> F64 {
+  if entry.value.to_float() is some(limit) and limit > 0.0 { return limit }
+  fail entry.mistake(bad_limit)
+}
+
+fn read_exact_limit(entry: Entry) -> Number {
+  Number.read_positive(entry.value) else fail entry.mistake(bad_limit)
 }
 
 fn read_activity(entry: Entry) -> ActivityModel {
@@ -211,9 +212,8 @@ fn read_substance(
   }
 
   if known.substance(name) is not none { fail entry.mistake("\"{name}\" is listed twice") }
-  if mass.to_float() is not some(number)
-      or MolarMass.of(number) is not some(molar_mass)
-      or Fraction.read(mass) is not some(exact_mass) {
+  if Number.read_positive(mass) is not some(number)
+      or MolarMass.of(number) is not some(molar_mass) {
     fail entry.mistake("\"{mass}\" isn't a molar mass from 1 to 100000 g/mol")
   }
 
@@ -226,7 +226,7 @@ fn read_substance(
     fail entry.mistake("\"{name}\" holds none of the components")
   }
 
-  Substance { name, molar_mass, exact_mass, products: reaction.right, formula }
+  Substance { name, molar_mass, products: reaction.right, formula }
 }
 
 fn read_pks(known: Constants, entry: Entry, text: Str) -> List<F64> {

@@ -26,7 +26,7 @@ test "species and solids are written out in terms of the components" {
   expect known.species[5].formula == Formula { counts: [2, 0, 1], log_k: [17.0, 16.5, 16.0] }
   expect known.solids[0].formula == Formula { counts: [1, 1, 1], log_k: [11.5, 10.75, 10.25] }
   expect known.chemicals[0].formula.counts == [-1, 1, 0]
-  expect known.substance("baking  SODA")?.molar_mass == 84.01
+  expect known.substance("baking  SODA")?.molar_mass.rounded == 84.01
 }
 
 test "a constant is exact at a listed temperature, and follows 1/T between them" {
@@ -97,6 +97,7 @@ test "bad or missing settings are refused" {
     ("0 20 30", "0 20 20", "1: the temperatures have to rise"),
     ("0 20 30", "20", "1: a table needs at least two"),
     ("0 20 30", "0 20 101", "1: \"101\" isn't from -50 to 100"),
+    ("concentration: 10", "concentration: 0", "2: the limit has to be"),
     ("strength: 5", "strength: 0", "3: the limit has to be"),
     ("Na+", "Na+ Na+", "4: Na+ is listed twice"),
     ("Na+", "Na++", "4: \"Na++\" isn't a species"),

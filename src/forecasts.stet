@@ -70,7 +70,7 @@ spec fn Crystal.is_solid(
     and state.solid_amounts.get(i) is some(amount)
     and amount > 0.0
     and @name == solid.name
-    and identical(@grams, amount * solid.molar_mass * F64(millilitres) / 1000.0)
+    and identical(@grams, amount * solid.molar_mass.rounded * F64(millilitres) / 1000.0)
 }
 
 // Every solid that has formed is listed, however little there is of it, and nothing else is.
@@ -249,5 +249,5 @@ fn weigh(solid: Substance, moles_per_litre: F64, millilitres: Int) -> F64 {
 
   claim result >= 0.0
 
-  moles_per_litre * solid.molar_mass * F64(millilitres) / 1000.0
+  moles_per_litre * solid.molar_mass.rounded * F64(millilitres) / 1000.0
 }

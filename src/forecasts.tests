@@ -290,7 +290,7 @@ fn Contents.expect_balances(self, known: Constants, recipe: Recipe) {
 
     in_crystals = @crystals.sum(crystal => {
       solid = known.substance(crystal.name) else panic("not in the table")
-      F64(solid.formula.counts[component]) * crystal.grams / solid.molar_mass
+      F64(solid.formula.counts[component]) * crystal.grams / solid.molar_mass.rounded
     })
 
     expect (in_liquid + in_crystals).is_near(recipe.moles[component], 1e-7)

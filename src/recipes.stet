@@ -31,7 +31,7 @@ pub fn Recipe.new(
   var moles = List.filled(known.component_count, 0.0)
   for Portion { substance, weight } in portions {
     for i, count in substance.formula.counts {
-      moles[i] += F64(count) * weight.grams / substance.molar_mass
+      moles[i] += F64(count) * weight.grams / substance.molar_mass.rounded
     }
   }
 
@@ -42,12 +42,12 @@ pub fn Recipe.new(
 fn millimoles_in(portions: [Portion]) -> Fraction {
   var total = Fraction(Integer.from_int(0))
   for _, alike in portions.group_by(portion => portion.substance.name) {
-    Substance { exact_mass, formula, .. } = alike[0].substance
+    Substance { molar_mass, formula, .. } = alike[0].substance
     nanograms = Integer.from_i128(alike.sum(portion => portion.weight.nanograms))
     total = total.plus(
       Fraction(
-        nanograms.mul_int(formula.counts[proton + 1..].sum()).mul(exact_mass.bottom),
-        exact_mass.top.mul_int(1_000_000),
+        nanograms.mul_int(formula.counts[proton + 1..].sum()).mul(molar_mass.exact.bottom),
+        molar_mass.exact.top.mul_int(1_000_000),
       )
     )
   }

@@ -110,5 +110,5 @@ pub proof fn nothing_else_changes(known: Constants, a: Substance, b: Substance, 
 
 // A substance's molar mass, in a unit that makes the other's a whole number too.
 fn scaled_mass(substance: Substance, other: Substance) -> Integer {
-  substance.exact_mass.top.mul(other.exact_mass.bottom)
+  substance.molar_mass.exact.top.mul(other.molar_mass.exact.bottom)
 }

@@ -91,8 +91,8 @@ test "any try has the recipe's volume, and as much of all but the positive ions"
   expect mixed.volume == recipe.volume
   for i, moles in recipe.moles {
     if known.species[i].name is "Na+" | "K+" { continue }
-    rounding =
-      substances(recipe).sum(each => 0.0005 * F64(each.formula.counts[i].abs()) / each.molar_mass)
+    rounding = substances(recipe)
+      .sum(each => 0.0005 * F64(each.formula.counts[i].abs()) / each.molar_mass.rounded)
     expect mixed.moles[i].is_near(moles, rounding + 1e-12)
   }
 }
