@@ -41,8 +41,8 @@ pub fn Forecast.verdict(self) -> Verdict {
 // Whether the mmol in each mL are more than the table's limit, with the divisors moved across.
 spec fn is_too_concentrated(known: Constants, recipe: Recipe, millilitres: Int) -> Bool {
   limit = known.max_concentration.exact
-  recipe.millimoles.top.value() * limit.bottom.value()
-    > limit.top.value() * millilitres * recipe.millimoles.bottom.value()
+  recipe.total_millimoles.top.value() * limit.bottom.value()
+    > limit.top.value() * millilitres * recipe.total_millimoles.bottom.value()
 }
 
 pub spec fn is_beyond_table(

@@ -241,7 +241,7 @@ fn expect_as_written(table: Str, seed: u64) {
   }
 
   recipe = samples.recipe(known, lines)
-  expect recipe.concentration(1000).is_near(recipe.moles[1..].sum(), 1e-9)
+  expect recipe.concentration(1000).is_near(recipe.component_moles[1..].sum(), 1e-9)
   between = Celsius.units(rng.between(known.coldest().units, known.warmest().units))
   for temperature in known.temperatures + [between] {
     found = Forecast(known, recipe, 1000, temperature).contents else panic("unsolved")
@@ -293,7 +293,7 @@ fn Contents.expect_balances(self, known: Constants, recipe: Recipe) {
       F64(solid.formula.counts[component]) * crystal.grams / solid.molar_mass.rounded
     })
 
-    expect (in_liquid + in_crystals).is_near(recipe.moles[component], 1e-7)
+    expect (in_liquid + in_crystals).is_near(recipe.component_moles[component], 1e-7)
   }
 }
 

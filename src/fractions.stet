@@ -29,10 +29,18 @@ pub fn Fraction.plus(self, other: Fraction) -> Fraction {
     == (@top.value() * other.bottom.value() + other.top.value() * @bottom.value())
       * result.bottom.value()
 
+  if @bottom == other.bottom {
+    return Fraction { top: @top.add(other.top), bottom: copy @bottom }
+  }
+
   Fraction {
     top: @top.mul(other.bottom).add(other.top.mul(@bottom)),
     bottom: @bottom.mul(other.bottom),
   }
+}
+
+pub fn Fraction.times(self, factor: Int) -> Fraction {
+  Fraction { top: @top.mul_int(factor), bottom: @bottom }
 }
 
 // The nearest whole number of steps.

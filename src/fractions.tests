@@ -3,6 +3,7 @@ fn ratio(top: Int, bottom: Int) -> Fraction {
 }
 
 expect ratio(1, 3).plus(ratio(1, 6)).in_steps_of(1).to_int() == 1
+expect ratio(1, 10).plus(ratio(2, 10)).times(3) == ratio(9, 10)
 expect ratio(2499, 100).in_steps_of(10).to_int() == 2
 expect ratio(2500, 100).in_steps_of(10).to_int() == 3
 

@@ -11,6 +11,10 @@ pub fn Number.read_positive(text: Str) -> Number? {
   Number { exact: try Fraction.read(text), rounded }
 }
 
+pub fn Number.plus(self, other: Number) -> Number {
+  Number { exact: @exact.plus(other.exact), rounded: @rounded + other.rounded }
+}
+
 test "a number that isn't positive, or is beyond a float's range, isn't read" {
   expect Number.read_positive(each("0", "-1", "nan", "inf", "1e999999999999", "1e-999999999999"))
     is none

@@ -3,51 +3,70 @@ import big { Integer }
 import ./constants { Constants, Substance, proton }
 import ./entries { Entry, Mistake }
 import ./fractions { Fraction }
+import ./numbers { Number }
 import ./swaps { Swap }
 
 pub type Millilitres = Int where 1 <= it <= 1_000_000_000
 
 pub data Recipe {
   name: Text,
-  volume: Millilitres,  // What it's made up to with water.
-  moles: List<F64>,  // One for each of the table's components. That of H+ is negative in a base.
-  millimoles: Fraction,  // Of all the components but H+ together, exactly.
-  portions: List<Portion>,  // As they're listed, so a name may come more than once.
+  volume: Millilitres,         // What it's made up to with water.
+  component_moles: List<F64>,  // One for each in the table. That of H+ is negative in a base.
+  total_millimoles: Fraction,  // Of all the components but H+ together, exactly.
+  portions: List<Portion>,     // One for each name, in the order first listed.
   swaps: List<Swap>,
 }
 
-pub data Portion { substance: Substance, weight: Weight }
+pub data Portion { substance: Substance, grams: Number }
 
-// The solver works in floats, but a swap's weights and the concentration limit go by exact ones.
-pub data Weight { grams: F64, nanograms: i128 }
-
+// A name may come more than once in `weighed`.
 pub fn Recipe.new(
   known: Constants,
   take name: Text,
   volume: Millilitres,
-  take portions: List<Portion>,
+  take weighed: List<Portion>,
   take listed: List<Swap> = [],
 ) -> Recipe {
-  var moles = List.filled(known.component_count, 0.0)
-  for Portion { substance, weight } in portions {
+  var component_moles = List.filled(known.component_count, 0.0)
+  for Portion { substance, grams } in weighed {
     for i, count in substance.formula.counts {
-      moles[i] += F64(count) * weight.grams / substance.molar_mass.rounded
+      component_moles[i] += F64(count) * grams.rounded / substance.molar_mass.rounded
     }
   }
 
-  Recipe { name, volume, moles, millimoles: millimoles_in(portions), portions, swaps: listed }
+  portions = added_by_name(weighed)
+  Recipe {
+    name,
+    volume,
+    component_moles,
+    total_millimoles: total_millimoles_in(portions),
+    portions,
+    swaps: listed,
+  }
 }
 
-// Each term makes the fraction longer, so a name's weights are added up first.
-fn millimoles_in(portions: [Portion]) -> Fraction {
+fn added_by_name(take weighed: List<Portion>) -> List<Portion> {
+  var portions = List<Portion>()
+  for portion in take weighed {
+    if portions.find_where(each => each.substance.name == portion.substance.name) is some(at) {
+      portions[at].grams = portions[at].grams.plus(portion.grams)
+    } else {
+      portions.push(portion)
+    }
+  }
+
+  portions
+}
+
+fn total_millimoles_in(portions: [Portion]) -> Fraction {
   var total = Fraction(Integer.from_int(0))
-  for _, alike in portions.group_by(portion => portion.substance.name) {
-    Substance { molar_mass, formula, .. } = alike[0].substance
-    nanograms = Integer.from_i128(alike.sum(portion => portion.weight.nanograms))
+  for Portion { substance, grams } in portions {
+    count = substance.formula.counts[proton + 1..].sum()
+    mass = substance.molar_mass.exact
     total = total.plus(
       Fraction(
-        nanograms.mul_int(formula.counts[proton + 1..].sum()).mul(molar_mass.exact.bottom),
-        molar_mass.exact.top.mul_int(1_000_000),
+        grams.exact.top.mul_int(1000 * count).mul(mass.bottom),
+        grams.exact.bottom.mul(mass.top),
       )
     )
   }
@@ -55,26 +74,21 @@ fn millimoles_in(portions: [Portion]) -> Fraction {
   total
 }
 
-// All that's weighed out under this name.
-pub fn Recipe.nanograms(self, name: Str) -> i128 {
-  var total: i128 = 0
-  for Portion { substance, weight } in @portions {
-    if substance.name == name { total += weight.nanograms }
-  }
-
-  total
+// The exact grams that are weighed out under this name, or none if it isn't an ingredient.
+pub fn Recipe.grams(self, name: Str) -> read Fraction? {
+  (try @portions.first_where(portion => portion.substance.name == name)).grams.exact
 }
 
 // The mol/L of each component, if the recipe is made up to `millilitres` in all.
 pub fn Recipe.totals(self, millilitres: Int) -> List<F64> {
-  @moles.map(moles => moles * 1000.0 / F64(millilitres))
+  @component_moles.map(moles => moles * 1000.0 / F64(millilitres))
 }
 
 // Whether all the components but H+ come to more than this many mol/L. That doesn't depend on the
 // solver, or on which chemicals they came in.
 pub fn Recipe.is_over(self, limit: Fraction, millilitres: Int) -> Bool {
-  allowed = limit.top.mul_int(millilitres).mul(@millimoles.bottom)
-  @millimoles.top.mul(limit.bottom).compare(allowed) > 0
+  allowed = limit.top.mul_int(millilitres).mul(@total_millimoles.bottom)
+  @total_millimoles.top.mul(limit.bottom).compare(allowed) > 0
 }
 
 // Those mol/L as a float, which is only good for showing.
@@ -154,9 +168,9 @@ fn read_recipe(title: Entry, lines: [Entry], known: Constants) -> Recipe {
     }
 
     substance = look_up(known, entry, entry.key)
-    weight = read_weight(entry.value)
+    grams = read_weight(entry.value)
       else fail entry.mistake("expected a weight that isn't negative, as in 250 mg, 4.5 g or 1 kg")
-    portions.push(Portion { substance, weight })
+    portions.push(Portion { substance, grams })
   }
 
   millilitres =
@@ -210,16 +224,26 @@ fn read_quantity(text: Str) -> (Quantity, Text)? {
   (number, text[unit_start..].lower_ascii())
 }
 
-pub fn Weight.in_grams(grams: Quantity) -> Weight {
-  Weight { grams: F64(grams), nanograms: i128(grams.units) * 1000 }
+// Every weight has the same bottom, so adding them up doesn't lengthen the fraction.
+fn exact_grams(nanograms: i128) -> Fraction {
+  Fraction(Integer.from_i128(nanograms), Integer.from_int(1_000_000_000))
 }
 
-fn read_weight(text: Str) -> Weight? {
+// A weight that's written in g.
+pub fn weight_of(grams: Quantity) -> Number {
+  Number { exact: exact_grams(i128(grams.units) * 1000), rounded: F64(grams) }
+}
+
+// Returns grams, whatever the unit.
+fn read_weight(text: Str) -> Number? {
   (number, unit) = try read_quantity(text)
   match unit {
-    "mg" => Weight { grams: F64(number) / 1000.0, nanograms: number.units }
-    "g" => Weight.in_grams(number)
-    "kg" => Weight { grams: F64(number) * 1000.0, nanograms: i128(number.units) * 1_000_000 }
+    "mg" => Number { exact: exact_grams(number.units), rounded: F64(number) / 1000.0 }
+    "g" => weight_of(number)
+    "kg" => Number {
+      exact: exact_grams(i128(number.units) * 1_000_000),
+      rounded: F64(number) * 1000.0,
+    }
     else => none
   }
 }

@@ -14,8 +14,9 @@ test "a file holds several recipes, and each adds up its components" {
     """
   [first, second] = parse(text, samples.known()) else panic("there are two recipes")
   expect first.name == "First" and first.volume == 500 and first.swaps.is_empty()
-  expect first.moles == [-0.25, 0.25, 2.0, 0.0, 0.0, 1.0]
-  expect first.nanograms("potash") == 100_000_000_000 and first.nanograms("lye") == 25_000_000_000
+  expect first.component_moles == [-0.25, 0.25, 2.0, 0.0, 0.0, 1.0]
+  expect first.grams("potash") == exact_grams(100_000_000_000)
+  expect first.grams("lye") == exact_grams(25_000_000_000)
   expect first.totals(250) == [-1.0, 1.0, 8.0, 0.0, 0.0, 4.0]
   expect first.concentration(500) == 6.5
   expect second.volume == 300 and second.concentration(300) == 0.0
@@ -64,7 +65,7 @@ test "swaps are kept in order, wherever they stand, and may share a stand-in" {
     samples.recipe(known, "Swap: SODA  Ice|Potash, soda: 1 g, soda ice: 0 g, swap: soda | potash")
   expect recipe.swaps.map(swap => "{swap.ingredient.name} to {swap.stand_in.name}").join(", ")
     == "soda ice to potash, soda to potash"
-  expect recipe.moles == samples.recipe(known, "soda: 1 g").moles
+  expect recipe.component_moles == samples.recipe(known, "soda: 1 g").component_moles
 }
 
 // The lines begin at the third, and the ingredients follow them.
@@ -166,6 +167,6 @@ test "any name that a table accepts is weighed out when a recipe uses it" {
   line = each("chemical: {name} | 100 | S", "solid: {name} | 100 | S | 0 0 0")
   known = constants_file.parse("{samples.sugar_text("0 0 0")}\n{line}") catch _ { return }
   expect parse("recipe: Any\nwater to make: 1 L\n{name.trim()}: 100 g", known)
-      .map(recipe => (recipe.name, recipe.volume, recipe.moles))
+      .map(recipe => (recipe.name, recipe.volume, recipe.component_moles))
     == [("Any", 1000, [0.0, 1.0])]
 }

@@ -90,20 +90,20 @@ fn kept_counts(known: Constants, substance: Substance) -> List<Int> {
 }
 
 // The weight of the stand-in that replaces this weight of the ingredient, in the same unit.
-pub fn Swap.replacement(self, weight: Integer) -> Fraction {
+pub fn Swap.replacement(self, weight: Fraction) -> Fraction {
   Fraction(
-    weight.mul(scaled_mass(@stand_in, @ingredient)).mul_int(@moles_in),
-    scaled_mass(@ingredient, @stand_in).mul_int(@moles_out),
+    weight.top.mul(scaled_mass(@stand_in, @ingredient)).mul_int(@moles_in),
+    weight.bottom.mul(scaled_mass(@ingredient, @stand_in)).mul_int(@moles_out),
   )
 }
 
 // What goes in has just as much as what came out, of all but the positive ions that stand alone.
 // Each side is count * weight / molar mass, with the divisors moved across.
-pub proof fn nothing_else_changes(known: Constants, a: Substance, b: Substance, weight: Integer) {
+pub proof fn nothing_else_changes(known: Constants, a: Substance, b: Substance, weight: Fraction) {
   claim if Swap(known, a, b) is some(swap) and swap.replacement(weight) returns added {
     every i in 0..known.component_count {
-      kept(known, b, i) * added.top.value() * scaled_mass(a, b).value()
-        == kept(known, a, i) * weight.value() * added.bottom.value() * scaled_mass(b, a).value()
+      kept(known, b, i) * added.top.value() * weight.bottom.value() * scaled_mass(a, b).value()
+        == kept(known, a, i) * weight.top.value() * added.bottom.value() * scaled_mass(b, a).value()
     }
   }
 }

@@ -63,7 +63,7 @@ test "a pair that differs in H+, a negative ion or a molecule is refused, either
 
 test "a mole's weight is replaced by that of the stand-in's share of a mole" {
   swap = swap_of("soda", "hydrate") else panic("both are carbonates")
-  added = swap.replacement(Integer.from_int(10_599))
+  added = swap.replacement(Fraction(Integer.from_int(10_599)))
   expect added.top == added.bottom.mul_int(16_523)
 }
 

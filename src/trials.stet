@@ -2,7 +2,7 @@
 import big { Integer }
 import ./constants { Constants, Substance }
 import ./fractions { Fraction }
-import ./recipes { Millilitres, Portion, Quantity, Recipe, Weight }
+import ./recipes { Millilitres, Portion, Quantity, Recipe }
 
 pub data Trial {
   shares: List<Share>,  // One for each swap that's used.
@@ -41,7 +41,7 @@ pub fn Trial.new(recipe: Recipe, number: Int) -> Trial? {
 
   var weighings = List<Weighing>()
   for substance in substances(recipe) {
-    milligrams = nanogram_percents(recipe, shares, substance.name).in_steps_of(100 * 1_000_000)
+    milligrams = milligram_percents(recipe, shares, substance.name).in_steps_of(100)
     grams = Quantity.units(try milligrams.mul_int(1000).to_int())
     if grams != 0 { weighings.push(Weighing { substance, grams }) }
   }
@@ -57,10 +57,10 @@ fn substances(recipe: Recipe) -> List<Substance> {
   listed.values()
 }
 
-// A name's whole weight before it's rounded, in hundredths of a ng.
-fn nanogram_percents(recipe: Recipe, shares: [Share], name: Str) -> Fraction {
+// A name's whole weight before it's rounded, in hundredths of a mg.
+fn milligram_percents(recipe: Recipe, shares: [Share], name: Str) -> Fraction {
   replaced = shares.first_where(share => share.name == name)?.percent else 0
-  var weight = Fraction(part_of(recipe, name, 100 - replaced))
+  var weight = part_of(recipe, name, 100 - replaced)
   for at, share in shares {
     swap = recipe.swaps[at]
     if swap.stand_in.name == name {
@@ -71,8 +71,8 @@ fn nanogram_percents(recipe: Recipe, shares: [Share], name: Str) -> Fraction {
   weight
 }
 
-fn part_of(recipe: Recipe, name: Str, percent: Int) -> Integer {
-  Integer.from_i128(recipe.nanograms(name)).mul_int(percent)
+fn part_of(recipe: Recipe, name: Str, percent: Int) -> Fraction {
+  recipe.grams(name)?.times(1000 * percent) else Fraction(Integer.from_int(0))
 }
 
 // This goes the way that a recipe's lines do, so it's what they'd be read as, to the last bit.
@@ -81,7 +81,7 @@ pub fn Trial.recipe(self, known: Constants) -> Recipe {
 
   portions = @weighings.map(each => Portion {
     substance: each.substance,
-    weight: Weight.in_grams(each.grams),
+    grams: recipes.weight_of(each.grams),
   })
 
   Recipe(known, "", @volume, portions)

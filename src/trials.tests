@@ -60,7 +60,7 @@ test "a try is mixed just as its lines would be" (soda: u32, ice: u32, step: u8)
   lines = "soda: {soda} mg, soda ice: {ice} mg, swap: soda | potash, swap: soda ice | potash"
   trial = Trial(samples.recipe(known, lines), 1 + step % 200) else panic("it's light enough")
   written = trial.weighings.map(each => "{each.substance.name}: {each.grams} g").join(",")
-  expect trial.recipe(known).moles == samples.recipe(known, written).moles
+  expect trial.recipe(known).component_moles == samples.recipe(known, written).component_moles
 }
 
 // All of the example's kinds of pair, with hydrates, acid salts, bases and shared stand-ins.
@@ -89,10 +89,10 @@ test "any try has the recipe's volume, and as much of all but the positive ions"
   trial = Trial(recipe, rng.between(1, count(recipe))) else panic("it's light enough")
   mixed = trial.recipe(known)
   expect mixed.volume == recipe.volume
-  for i, moles in recipe.moles {
+  for i, moles in recipe.component_moles {
     if known.species[i].name is "Na+" | "K+" { continue }
     rounding = substances(recipe)
       .sum(each => 0.0005 * F64(each.formula.counts[i].abs()) / each.molar_mass.rounded)
-    expect mixed.moles[i].is_near(moles, rounding + 1e-12)
+    expect mixed.component_moles[i].is_near(moles, rounding + 1e-12)
   }
 }
