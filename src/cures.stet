@@ -96,7 +96,7 @@ pub fn find(known: Constants, recipe: Recipe, span: Span) -> Cure {
     return :none_needed
   }
 
-  if span.low < known.coldest() or span.high > known.warmest() { return :beyond_table }
+  if span.is_beyond_table(known) { return :beyond_table }
   own_note = noted(known, recipe, span.low)
   usable = recipe.swaps.find_where(swap => not is_solubility_listed(known, swap.stand_in))
     else recipe.swaps.size

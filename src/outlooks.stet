@@ -1,7 +1,7 @@
 // All that's reported about one recipe.
 import ./constants { Celsius, Constants }
 import ./cures { Cure }
-import ./dilutions { Marks, water_limit }
+import ./dilutions { Dilution, Marks }
 import ./forecasts { Forecast, Verdict }
 import ./recipes { Recipe }
 import ./storage { Span }
@@ -21,8 +21,8 @@ pub data Outlook {
   on_the_way: Forecast?,  // Where a bottle that's clear at night isn't, between there and the room.
   past_doubt: Forecast?,  // Where it has crystals, if it's uncertain before it gets there.
   keeping: Keeping?,      // None if it isn't clear at any of the table's temperatures.
-  water: Int?,            // The mL to add.
-  cure: Cure?,            // None if the recipe has no swap.
+  dilution: Dilution,
+  cure: Cure?,  // None if the recipe has no swap.
 }
 
 pub data Keeping {
@@ -110,48 +110,8 @@ pub fn Outlook.new(known: Constants, recipe: Recipe, expected: Span, marks: Mark
     }
   }
 
-  // With the advised water, it stays clear from the room down to the night.
-  claim if result.water is some(water) {
-    0 <= water <= water_limit(recipe)
-      and storage.stays_clear(known, recipe, recipe.volume + water, expected)
-  }
-
-  claim (result.water == 0) == (result.verdict() == :clear)
-
-  // It's a whole number of marks, and never less than is advised without them.
-  spec unrounded = dilutions.water_needed(known, recipe, expected)
-  claim if result.water is some(water) {
-    water % marks == 0 and unrounded is some(least) and least <= water
-  }
-
-  claim if marks == 1 { result.water == unrounded }
-
-  // It's that amount rounded up, just when that's within the limit and keeps the bottle clear.
-  claim if unrounded is some(least) {
-    rounded = least.round_up(marks)
-    (result.water == rounded)
-      == (rounded <= water_limit(recipe)
-        and storage.stays_clear(known, recipe, recipe.volume + rounded, expected))
-  }
-
-  // No lower mark would do, to within 1%. If none is advised, that goes for up to 1,000 times the
-  // volume.
-  claim every water in 0..(result.water else water_limit(recipe)) {
-    if water % marks == 0 {
-      dilutions.is_nearly_ruled_out(known, recipe, recipe.volume + water, expected)
-    }
-  }
-
-  // "None found" is never said if 1,000 times the volume stays clear. With marks, that goes for the
-  // last one within the limit, unless it's less than is advised without them.
-  claim if marks == 1 and result.water is none {
-    not storage.stays_clear(known, recipe, recipe.volume + water_limit(recipe), expected)
-  }
-
-  spec last_mark = water_limit(recipe) / marks * marks
-  claim if result.water is none and unrounded is some(least) and least <= last_mark {
-    not storage.stays_clear(known, recipe, recipe.volume + last_mark, expected)
-  }
+  claim result.dilution == dilutions.find(known, recipe, expected, marks)
+  claim (result.dilution is :water(0)) == (result.verdict() == :clear)
 
   // Just the recipes with a swap are searched, and over the same temperatures.
   claim (result.cure is none) == recipe.swaps.is_empty()
@@ -183,7 +143,7 @@ pub fn Outlook.new(known: Constants, recipe: Recipe, expected: Span, marks: Mark
     night,
     on_the_way,
     past_doubt,
-    water: dilutions.water_to_pour(known, recipe, expected, marks),
+    dilution: dilutions.find(known, recipe, expected, marks),
     cure: if recipe.swaps.is_empty() { none } else { cures.find(known, recipe, expected) },
     keeping: clear.map(span => Keeping {
       span,

@@ -30,9 +30,9 @@ test "crystals are found however far the night and the room are beyond the table
 
 // A litre holds 10 g at 10 °C.
 test "the water is for the worst temperature between the night and the room" {
-  expect cloudy_between(1, 20).water is some(water) and 4000 <= water <= 4050
-  expect cloudy_between(0, 2.9).water == 0
-  expect cloudy_between(17, 20).water == 0
+  expect cloudy_between(1, 20).dilution is :water(water) and 4000 <= water <= 4050
+  expect cloudy_between(0, 2.9).dilution == :water(0)
+  expect cloudy_between(17, 20).dilution == :water(0)
 }
 
 fn room_for(cold: Celsius) -> Celsius { expected_span(cold, none).high }

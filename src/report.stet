@@ -2,7 +2,7 @@
 import unicode
 import ./constants { Constants }
 import ./cures { Cure }
-import ./dilutions
+import ./dilutions { Dilution }
 import ./forecasts { Contents, Doubt, Forecast }
 import ./outlooks { Keeping, Outlook }
 import ./recipes { Recipe }
@@ -19,7 +19,7 @@ pub fn recipe_text(known: Constants, recipe: Recipe, outlook: Outlook, details: 
       + (if outlook.on_the_way is some(forecast) { forecast_text(known, forecast) } else { "" })
       + (if outlook.past_doubt is some(forecast) { forecast_text(known, forecast) } else { "" })
       + "  Lowest clear storage temperature: {keeping_text(known, outlook.keeping)}\n"
-      + "  Dilution for {span_text(outlook.expected)}: {water_text(known, recipe, outlook)}\n"
+      + "  Dilution for {span_text(outlook.expected)}: {water_text(recipe, outlook.dilution)}\n"
       + (if outlook.cure is some(cure) { swap_text(cure, outlook.expected) } else { "" })
   )
 
@@ -30,7 +30,7 @@ pub fn recipe_text(known: Constants, recipe: Recipe, outlook: Outlook, details: 
   if outlook.on_the_way is some(forecast) { text += forecast_text(known, forecast) }
   if outlook.past_doubt is some(forecast) { text += forecast_text(known, forecast) }
   text += "  Lowest clear storage temperature: {keeping_text(known, outlook.keeping)}\n"
-  text += "  Dilution for {span_text(outlook.expected)}: {water_text(known, recipe, outlook)}\n"
+  text += "  Dilution for {span_text(outlook.expected)}: {water_text(recipe, outlook.dilution)}\n"
   if outlook.cure is some(cure) { text += swap_text(cure, outlook.expected) }
   contents = outlook.night.contents else return text
   if not contents.unchecked.is_empty() {
@@ -48,18 +48,17 @@ fn span_text(span: Span) -> Text {
   if span.low == span.high { "{span.low} °C" } else { "{span.low} to {span.high} °C" }
 }
 
-fn water_text(known: Constants, recipe: Recipe, outlook: Outlook) -> Text {
-  claim (result == "none needed") == (outlook.water == 0)
-  claim if outlook.water is some(water) and water > 0 {
+fn water_text(recipe: Recipe, dilution: Dilution) -> Text {
+  claim (result == "none needed") == (dilution is :water(0))
+  claim if dilution is :water(water) and water > 0 {
     result == "add {water} mL of water, to make {recipe.volume + water} mL"
   }
 
-  is_covered = known.coldest() <= outlook.expected.low and outlook.expected.high <= known.warmest()
-  match outlook.water {
-    some(0) => "none needed"
-    some(water) => "add {water} mL of water, to make {recipe.volume + water} mL"
-    none if is_covered => "none found, up to {dilutions.max_dilution} times the volume"
-    none => not_covered
+  match dilution {
+    :water(0) => "none needed"
+    :water(water) => "add {water} mL of water, to make {recipe.volume + water} mL"
+    :beyond_table => not_covered
+    :none_found => "none found, up to {dilutions.max_dilution} times the volume"
   }
 }
 

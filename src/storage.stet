@@ -10,6 +10,10 @@ import ./recipes { Recipe }
 // Both ends are included.
 pub data Span { low: Celsius, high: Celsius }
 
+pub fn Span.is_beyond_table(self, known: Constants) -> Bool {
+  @low < known.coldest() or @high > known.warmest()
+}
+
 pub fn is_clear(known: Constants, recipe: Recipe, millilitres: Int, tenths: Int) -> Bool {
   require millilitres > 0
 
