@@ -9,8 +9,8 @@ fn cloudy_between(low: Celsius, high: Celsius) -> Outlook {
 
 test "the storage range is the one around the room, even if the night is in another" {
   outlook = cloudy_between(1, 20)
-  expect outlook.night.verdict() == :clear and outlook.verdict() == :crystals
-  expect outlook.on_the_way?.temperature == 3
+  expect outlook.cooling.night.verdict() == :clear and outlook.verdict() == :crystals
+  expect outlook.cooling.on_the_way?.temperature == 3
   expect outlook.keeping?.span == Span { low: 17, high: 20 }
   expect outlook.keeping?.just_below.temperature == 16.9
 }
@@ -23,7 +23,7 @@ test "a room that's cloudy, or beyond the table, gets the next range, and above 
 
 test "crystals are found however far the night and the room are beyond the table" {
   far: Celsius = 100_000_000_000_000
-  expect cloudy_between(-far, far).past_doubt?.temperature == 3
+  expect cloudy_between(-far, far).cooling.past_doubt?.temperature == 3
   expect cloudy_between(-far, 2.9).verdict() == :uncertain
   expect cloudy_between(17, far).verdict() == :uncertain
 }

@@ -15,9 +15,17 @@ pub fn recipe_text(known: Constants, recipe: Recipe, outlook: Outlook, details: 
   // Every report has the outlook's forecasts and advice, whatever follows them.
   claim result.starts_with(
     "{recipe.name} ({recipe.volume} mL)\n"
-      + forecast_text(known, outlook.night)
-      + (if outlook.on_the_way is some(forecast) { forecast_text(known, forecast) } else { "" })
-      + (if outlook.past_doubt is some(forecast) { forecast_text(known, forecast) } else { "" })
+      + forecast_text(known, outlook.cooling.night)
+      + (if outlook.cooling.on_the_way is some(forecast) {
+        forecast_text(known, forecast)
+      } else {
+        ""
+      })
+      + (if outlook.cooling.past_doubt is some(forecast) {
+        forecast_text(known, forecast)
+      } else {
+        ""
+      })
       + "  Lowest clear storage temperature: {keeping_text(known, outlook.keeping)}\n"
       + "  Dilution for {span_text(outlook.expected)}: {water_text(recipe, outlook.dilution)}\n"
       + (if outlook.cure is some(cure) { swap_text(cure, outlook.expected) } else { "" })
@@ -26,19 +34,19 @@ pub fn recipe_text(known: Constants, recipe: Recipe, outlook: Outlook, details: 
   // Crystals that decide the exit code are always shown.
   claim if outlook.verdict() == :crystals { result.contains(" °C: crystals\n") }
 
-  var text = "{recipe.name} ({recipe.volume} mL)\n" + forecast_text(known, outlook.night)
-  if outlook.on_the_way is some(forecast) { text += forecast_text(known, forecast) }
-  if outlook.past_doubt is some(forecast) { text += forecast_text(known, forecast) }
+  var text = "{recipe.name} ({recipe.volume} mL)\n" + forecast_text(known, outlook.cooling.night)
+  if outlook.cooling.on_the_way is some(forecast) { text += forecast_text(known, forecast) }
+  if outlook.cooling.past_doubt is some(forecast) { text += forecast_text(known, forecast) }
   text += "  Lowest clear storage temperature: {keeping_text(known, outlook.keeping)}\n"
   text += "  Dilution for {span_text(outlook.expected)}: {water_text(recipe, outlook.dilution)}\n"
   if outlook.cure is some(cure) { text += swap_text(cure, outlook.expected) }
-  contents = outlook.night.contents else return text
+  contents = outlook.cooling.night.contents else return text
   if not contents.unchecked.is_empty() {
     text += "  Note: the table has no solid that {contents.unchecked.join(" or ")} could form here.\n"
   }
 
   if details {
-    text += details_text(contents, is_estimate: outlook.night.verdict() == :uncertain)
+    text += details_text(contents, is_estimate: outlook.cooling.night.verdict() == :uncertain)
   }
 
   text
