@@ -4,9 +4,9 @@
 // search goes through them all for that reason, and doesn't bisect.
 import ./constants { Celsius, Constants, Substance }
 import ./forecasts { Forecast }
+import ./proportions { are_in_proportion, proportion }
 import ./recipes { Recipe }
 import ./storage { Span }
-import ./swaps
 import ./trials { Trial }
 
 pub type Cure =
@@ -32,16 +32,14 @@ spec fn is_acceptable(known: Constants, mixed: Recipe, span: Span, own_note: [Te
 // Whether some moles of a solid dissolve into just what some moles of this substance do.
 spec fn has_solubility(known: Constants, substance: Substance) -> Bool {
   any solid in known.solids {
-    swaps.are_in_proportion(solid.formula.counts, substance.formula.counts)
+    are_in_proportion(solid.formula.counts, substance.formula.counts)
   }
 }
 
 fn is_solubility_listed(known: Constants, substance: Substance) -> Bool {
   claim result == has_solubility(known, substance)
 
-  known.solids.any(
-    solid => swaps.proportion(solid.formula.counts, substance.formula.counts) is not none
-  )
+  known.solids.any(solid => proportion(solid.formula.counts, substance.formula.counts) is not none)
 }
 
 spec fn would_do(known: Constants, recipe: Recipe, span: Span, number: Int) -> Bool {
