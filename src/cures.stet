@@ -16,17 +16,25 @@ pub type Cure =
   | no_solubility(Text)  // The stand-in that the tries stopped before.
   | none_found
 
-// The components that the note in a recipe's report names.
-fn noted(known: Constants, recipe: Recipe, night: Celsius) -> List<Text> {
+// Whether a try would do, or else why not.
+type Outcome = acceptable | not_clear_at(Celsius) | more_unchecked
+
+// The components that are in none of the solids that could form, as the report's note names them.
+fn unchecked(known: Constants, recipe: Recipe, night: Celsius) -> List<Text> {
   Forecast(known, recipe, recipe.volume, night).contents?.unchecked else []
 }
 
-// Whether a try stays clear, and its note names nothing that the recipe's own doesn't.
-spec fn is_acceptable(known: Constants, mixed: Recipe, span: Span, own_note: [Text]) -> Bool {
+// Whether a try stays clear, and leaves no component unchecked that the recipe didn't.
+spec fn is_acceptable(
+  known: Constants,
+  mixed: Recipe,
+  span: Span,
+  already_unchecked: [Text],
+) -> Bool {
   opaque
 
   storage.stays_clear(known, mixed, mixed.volume, span)
-    and every name in noted(known, mixed, span.low) { own_note.has(name) }
+    and every name in unchecked(known, mixed, span.low) { already_unchecked.has(name) }
 }
 
 // Whether some moles of a solid dissolve into just what some moles of this substance do.
@@ -43,10 +51,10 @@ fn is_solubility_listed(known: Constants, substance: Substance) -> Bool {
 }
 
 spec fn would_do(known: Constants, recipe: Recipe, span: Span, number: Int) -> Bool {
-  require 1 <= number <= 100 * recipe.swaps.size
+  require 1 <= number <= trials.count(recipe.swaps)
 
   Trial(recipe, number) is some(trial)
-    and is_acceptable(known, trial.recipe(known), span, noted(known, recipe, span.low))
+    and is_acceptable(known, trial.recipe(known), span, unchecked(known, recipe, span.low))
 }
 
 pub fn find(known: Constants, recipe: Recipe, span: Span) -> Cure {
@@ -57,7 +65,7 @@ pub fn find(known: Constants, recipe: Recipe, span: Span) -> Cure {
 
   // The try that's advised would do, and no earlier one would have.
   claim if result is :found(trial) {
-    any number in 1..100 * recipe.swaps.size + 1 {
+    any number in 1..trials.count(recipe.swaps) + 1 {
       identical(Trial(recipe, number), some(trial))
         and would_do(known, recipe, span, number)
         and every earlier in 1..number { not would_do(known, recipe, span, earlier) }
@@ -77,13 +85,15 @@ pub fn find(known: Constants, recipe: Recipe, span: Span) -> Cure {
       swap.stand_in.name == name
         and not has_solubility(known, swap.stand_in)
         and (every earlier in recipe.swaps[..at] { has_solubility(known, earlier.stand_in) })
-        and every number in 1..100 * at + 1 { not would_do(known, recipe, span, number) }
+        and every number in 1..trials.count(recipe.swaps[..at]) + 1 {
+          not would_do(known, recipe, span, number)
+        }
     }
   }
 
   claim if result is :none_found {
     (every swap in recipe.swaps { has_solubility(known, swap.stand_in) })
-      and every number in 1..100 * recipe.swaps.size + 1 {
+      and every number in 1..trials.count(recipe.swaps) + 1 {
         not would_do(known, recipe, span, number)
       }
   }
@@ -95,15 +105,18 @@ pub fn find(known: Constants, recipe: Recipe, span: Span) -> Cure {
   }
 
   if span.is_beyond_table(known) { return :beyond_table }
-  own_note = noted(known, recipe, span.low)
+  already_unchecked = unchecked(known, recipe, span.low)
   usable = recipe.swaps.find_where(swap => not is_solubility_listed(known, swap.stand_in))
     else recipe.swaps.size
-  for number in 1..100 * usable + 1 {
+  for number in 1..trials.count(recipe.swaps[..usable]) + 1 {
     invariant every earlier in 1..number { not would_do(known, recipe, span, earlier) }
 
     trial = Trial(recipe, number) else continue
-    suspect =
-      spoiled_at(known, trial.recipe(known), span, suspect, own_note) else return :found(trial)
+    match judge(known, trial.recipe(known), span, suspect, already_unchecked) {
+      :acceptable => return :found(trial)
+      :not_clear_at(temperature) => suspect = temperature
+      :more_unchecked => {}
+    }
   }
 
   if recipe.swaps.get(usable) is some(swap) {
@@ -113,21 +126,28 @@ pub fn find(known: Constants, recipe: Recipe, span: Span) -> Cure {
   }
 }
 
-// Returns none if this try would do, and otherwise the temperature at which to begin on the next.
-fn spoiled_at(
+// `suspect` is the temperature to try first, since an earlier bottle wasn't clear there.
+fn judge(
   known: Constants,
   mixed: Recipe,
   span: Span,
   suspect: Celsius,
-  own_note: [Text],
-) -> Celsius? {
+  already_unchecked: [Text],
+) -> Outcome {
   require span.low <= suspect <= span.high
 
-  claim (result is none) == is_acceptable(known, mixed, span, own_note)
-  claim if result is some(next) { span.low <= next <= span.high }
+  claim (result is :acceptable) == is_acceptable(known, mixed, span, already_unchecked)
+  claim if result is :not_clear_at(temperature) { span.low <= temperature <= span.high }
 
   // Each of these takes a single forecast, so they come before the whole span.
-  if not storage.is_clear(known, mixed, mixed.volume, suspect.units) { return suspect }
-  if not noted(known, mixed, span.low).all(name => own_note.has(name)) { return suspect }
-  storage.trouble_from(known, mixed, mixed.volume, span, suspect)
+  if not storage.is_clear(known, mixed, mixed.volume, suspect.units) {
+    return :not_clear_at(suspect)
+  }
+
+  if not unchecked(known, mixed, span.low).all(name => already_unchecked.has(name)) {
+    return :more_unchecked
+  }
+
+  trouble = storage.trouble_from(known, mixed, mixed.volume, span, suspect) else return :acceptable
+  :not_clear_at(trouble)
 }

@@ -3,6 +3,7 @@ import big { Integer }
 import ./constants { Constants, Substance }
 import ./fractions { Fraction }
 import ./recipes { Millilitres, Portion, Quantity, Recipe }
+import ./swaps { Swap }
 
 pub data Trial {
   shares: List<Share>,  // One for each swap that's used.
@@ -16,11 +17,17 @@ pub data Share { name: Text, percent: Int }
 // The grams are a whole number of mg.
 pub data Weighing { substance: Substance, grams: Quantity }
 
-fn count(recipe: Recipe) -> Int { 100 * recipe.swaps.size }
+// How many tries these swaps lead to.
+pub fn count(listed: [Swap]) -> Int {
+  // The claims on the search are in these terms, so this pins what they mean.
+  claim result == 100 * listed.size
+
+  100 * listed.size
+}
 
 // Returns none if a weight is more than a recipe can give in g, since it couldn't be read back.
 pub fn Trial.new(recipe: Recipe, number: Int) -> Trial? {
-  require 1 <= number <= count(recipe)
+  require 1 <= number <= count(recipe.swaps)
 
   claim if result is some(trial) {
     trial.volume == recipe.volume and every each in trial.weighings { each.grams != 0 }

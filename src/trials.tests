@@ -86,7 +86,7 @@ test "any try has the recipe's volume, and as much of all but the positive ions"
   }
 
   recipe = samples.recipe(known, lines)
-  trial = Trial(recipe, rng.between(1, count(recipe))) else panic("it's light enough")
+  trial = Trial(recipe, rng.between(1, count(recipe.swaps))) else panic("it's light enough")
   mixed = trial.recipe(known)
   expect mixed.volume == recipe.volume
   for i, moles in recipe.component_moles {
