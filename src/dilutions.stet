@@ -80,7 +80,17 @@ pub fn find(known: Constants, recipe: Recipe, span: Span, marks: Marks) -> Dilut
     not stays_clear(known, recipe, recipe.volume + last_mark, span)
   }
 
-  if span.is_beyond_table(known) { return :beyond_table }
+  if span.is_beyond_table(known) {
+    // No volume is clear at the end of the span that the table doesn't cover.
+    prove every millilitres in recipe.volume..recipe.volume + water_limit(recipe) + 1 {
+      not stays_clear(known, recipe, millilitres, span)
+    } by {
+      storage.never_clear_beyond_table(known, recipe, millilitres, span)
+    }
+
+    return :beyond_table
+  }
+
   if water_to_pour(known, recipe, span, marks) is some(water) { :water(water) } else { :none_found }
 }
 
@@ -138,6 +148,7 @@ fn first_clear_mark(
   }
 
   most = (max_dilution - 1) * recipe.volume / marks * marks
+  prove most == last_mark
   var water = least.round_up(marks), suspect = span.low
   while water <= most {
     // Each volume that fails stands for those that the step after it passes over.

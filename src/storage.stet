@@ -103,6 +103,22 @@ pub spec fn stays_clear(known: Constants, recipe: Recipe, millilitres: Int, span
   }
 }
 
+pub proof fn never_clear_beyond_table(
+  known: Constants,
+  recipe: Recipe,
+  millilitres: Int,
+  span: Span,
+) {
+  require millilitres > 0 and span.low <= span.high and span.is_beyond_table(known)
+
+  claim not stays_clear(known, recipe, millilitres, span)
+
+  if stays_clear(known, recipe, millilitres, span) {
+    prove is_clear(known, recipe, millilitres, span.low.units)
+    prove is_clear(known, recipe, millilitres, span.high.units)
+  }
+}
+
 // The coldest temperature in the span at which the bottle has crystals or is uncertain.
 pub fn first_trouble(known: Constants, recipe: Recipe, millilitres: Int, span: Span) -> Celsius? {
   require millilitres > 0

@@ -62,6 +62,11 @@ fn kept_counts(known: Constants, substance: Substance) -> List<Int> {
 
 // The weight of the stand-in that replaces this weight of the ingredient, in the same unit.
 pub fn Swap.replacement(self, weight: Fraction) -> Fraction {
+  claim result.top.value()
+    == weight.top.value() * scaled_mass(@stand_in, @ingredient).value() * @moles_in
+  claim result.bottom.value()
+    == weight.bottom.value() * scaled_mass(@ingredient, @stand_in).value() * @moles_out
+
   Fraction(
     weight.top.mul(scaled_mass(@stand_in, @ingredient)).mul_int(@moles_in),
     weight.bottom.mul(scaled_mass(@ingredient, @stand_in)).mul_int(@moles_out),
