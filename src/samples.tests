@@ -71,6 +71,15 @@ pub const alkali_table = soda_table(
 pub const hard_water_table =
   soda_table("Na+ Ca+2 CO3-2", "solid: calcite | 100.09 | Ca+2 + CO3-2 | 8.38 8.41 8.45 8.51")
 
+// At 20 °C, 100 g of its salt in a litre has two consistent mixtures with everything dissolved.
+pub const two_liquids_table = Opening { ..steady_water, temperatures: "20 30" }.table(
+  "M+3 X-4",
+  """
+    complex: M4X3 = 4 M+3 + 3 X-4 | 23 23
+    solid: salt | 1000 | 4 M+3 + 3 X-4 | 24.3 24.3
+    """,
+)
+
 // A made-up table, whose round numbers give answers that can be worked out by hand.
 pub const table_text = """
   temperatures: 0 20 40

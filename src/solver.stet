@@ -8,12 +8,15 @@
 // step that reaches a wall adds that solid, and later steps run along it. When they settle, a solid
 // whose amount has come out negative is removed, and the search goes on.
 //
-// All of that is at one ionic strength, which starts at 0. Each time that the search settles, it
-// takes the strength that it found and settles again. A higher strength never lowers the one that's
-// found, so this climbs to an answer without swinging around it.
+// All of that is at one ionic strength. Each time that the search settles, it takes the strength
+// that it found and settles again. A higher strength never lowers the one that's found, so this
+// moves steadily to an answer: up to the weakest if it starts at 0, and down to the strongest if it
+// starts high.
 //
-// There may be another. Highly charged ions weaken each other so much that a salt which barely
-// dissolves in a weak liquid can all dissolve in a strong one. That answer is preferred.
+// Those can differ. Highly charged ions weaken each other so much that a salt which barely
+// dissolves in a weak liquid can all dissolve in a strong one. So `solve` starts at 0, and if that
+// finds crystals or no answer, it starts again from a high strength with everything dissolved. That
+// answer is preferred if it leaves no solid past saturation.
 import ./constants { proton }
 import ./linear { Matrix }
 import ./mixtures { Member, Mixture, State, ln_10 }

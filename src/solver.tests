@@ -241,8 +241,6 @@ test "a salt that's weighed out to exactly its solubility is settled" {
   expect solved_at_zero(table, "salt: 1 g").solid_amounts == [0.0, 0.0, 0.0]
 }
 
-// With no solid, a weak liquid that's nearly all complex is consistent too, but it's past
-// saturation.
 test "a salt that can all dissolve does, even if its ions also form a complex" {
   table = opening.table(
     "M+3 X-4",
@@ -252,4 +250,16 @@ test "a salt that can all dissolve does, even if its ions also form a complex" {
       """,
   )
   expect solved_at_zero(table, "salt: 50 g").solid_amounts == [0.0]
+}
+
+test "of two mixtures with everything dissolved, the one with the higher ionic strength counts" {
+  known = constants_file.parse(samples.two_liquids_table)
+  mixture = Mixture(known, samples.recipe(known, "salt: 100 g").totals(1000), 20)
+
+  // With no solid, a weak liquid that's nearly all complex is consistent, but it's past saturation.
+  weak = solved(Mixture { ..mixture, solids: [] })
+  expect weak.ionic_strength < 0.5 and mixture.solids[0].ln_activity(weak) > 0.0
+
+  strong = solved(mixture)
+  expect strong.ionic_strength.is_near(3.2, 0.005) and strong.solid_amounts == [0.0]
 }

@@ -206,6 +206,21 @@ test "a salt of highly charged ions is clear if it can all dissolve" with scenar
   expect run_shelf(high_charge_table, shelf, "--cold 20") == CommandResult { exit_code: 1, stdout }
 }
 
+test "such a salt is clear if the strongest liquid that it could make would hold it"
+    with scenarios {
+  shelf = "recipe: Salt\nsalt: 100 g\nwater to make: 1 L\n"
+  stdout = """
+    Salt (1000 mL)
+      At 20.0 °C: clear
+        pH 7.00, ionic strength 3.20 mol/L
+      Lowest clear storage temperature: 20.0 °C (the table can't vouch for lower)
+      Dilution for 20.0 °C: none needed
+
+    """
+  expect run_shelf(samples.two_liquids_table, shelf, "--cold 20")
+    == CommandResult { exit_code: 0, stdout }
+}
+
 test "--details lists the ions and the salts that could form" with scenarios {
   details = """
       Dissolved at 20.0 °C, in mol/L:
