@@ -38,6 +38,12 @@ test "leaving out --room is like giving 20 °C or a warmer night's, whatever the
   }
 }
 
+test "a room below the default night is refused, by the option's name" with scenarios {
+  result = run_shelf(samples.hard_water_table, samples.soda, "--room 4.9")
+  expect result is CommandResult { exit_code: 2, stdout: "", .. }
+  expect result.stderr.contains("--room")
+}
+
 test "the exit code is 0 only if every recipe is clear" with scenarios {
   expect run_shelf(table_text, stop_bath).exit_code == 0
   expect run_shelves(table_text, [syrup, stop_bath]).exit_code == 3

@@ -56,6 +56,9 @@ pub fn soda_table(components: Str = "Na+ CO3-2", lines: Str = "") -> Text {
     """)
 }
 
+// A recipe for any such table.
+pub const soda = "recipe: Soda\nsodium carbonate: 150 g\nwater to make: 1 L\n"
+
 // Potassium carbonate has a solubility here, and lithium carbonate has none.
 pub const alkali_table = soda_table(
   "Na+ K+ Li+ CO3-2 Br-",

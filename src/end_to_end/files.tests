@@ -1,9 +1,7 @@
 // How the command reads tables and recipes, and which ones it refuses.
 import server/scenarios { CommandResult }
 import /src/main { refused, run_shelf, run_shelves }
-import /src/samples { brine, hard_water_table, stop_bath, table_text }
-
-const soda = "recipe: Soda\nsodium carbonate: 150 g\nwater to make: 1 L\n"
+import /src/samples { brine, hard_water_table, soda, stop_bath, table_text }
 
 // Word processors end a line with U+2028, and old Macs with CR alone.
 test "a comment doesn't hide the ingredient on the next line" with scenarios {

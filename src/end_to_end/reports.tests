@@ -141,7 +141,7 @@ test "a night above 20 °C is the room's temperature too, so crystals at 20 °C 
       Dilution for 25.0 °C: none needed
 
     """
-  expect run_shelf(samples.soda_table(), shelf, "--cold 25")
+  expect run_shelf(samples.hard_water_table, shelf, "--cold 25")
     == CommandResult { exit_code: 0, stdout }
 }
 
@@ -151,11 +151,6 @@ test "a trace of sediment decides the storage range and the water, as any crysta
     recipe: Soda in hard water
     sodium carbonate: 150 g
     calcite: 5 mg
-    water to make: 1 L
-    """
-  soft = """
-    recipe: Soda
-    sodium carbonate: 150 g
     water to make: 1 L
     """
   stdout = """
@@ -175,7 +170,7 @@ test "a trace of sediment decides the storage range and the water, as any crysta
       Dilution for 6.5 to 18.0 °C: add 480 mL of water, to make 1480 mL
 
     """
-  expect run_shelves(samples.hard_water_table, [hard, soft], "-c 6.5 -r 18")
+  expect run_shelves(samples.hard_water_table, [hard, samples.soda], "-c 6.5 -r 18")
     == CommandResult { exit_code: 1, stdout }
 }
 
