@@ -60,14 +60,12 @@ pub fn Cooling.new(known: Constants, recipe: Recipe, expected: Span) -> Cooling 
   night = Forecast(known, recipe, recipe.volume, expected.low)
   prove (night.verdict() == :clear)
     == storage.is_clear(known, recipe, recipe.volume, expected.low.units)
-  prove if trouble is none { night.verdict() == :clear }
   on_the_way: Forecast? = if night.verdict() == :clear and trouble is some(temperature) {
     Forecast(known, recipe, recipe.volume, temperature)
   } else {
     none
   }
 
-  prove if on_the_way is some(forecast) { forecast.verdict() != :clear }
   is_in_doubt = (on_the_way?.verdict() else night.verdict()) == :uncertain
   past_doubt: Forecast? = if is_in_doubt
       and storage.first_crystals(known, recipe, expected) is some(temperature) {

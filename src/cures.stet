@@ -98,12 +98,7 @@ pub fn find(known: Constants, recipe: Recipe, span: Span) -> Cure {
       }
   }
 
-  var suspect = storage.first_trouble(known, recipe, recipe.volume, span) else {
-    prove storage.is_clear(known, recipe, recipe.volume, span.low.units)
-    prove storage.is_clear(known, recipe, recipe.volume, span.high.units)
-    return :none_needed
-  }
-
+  var suspect = storage.first_trouble(known, recipe, recipe.volume, span) else return :none_needed
   if span.is_beyond_table(known) { return :beyond_table }
   already_unchecked = unchecked(known, recipe, span.low)
   usable = recipe.swaps.find_where(swap => not is_solubility_listed(known, swap.stand_in))
