@@ -27,7 +27,8 @@ own before you rely on an answer.
 At each temperature, a bottle gets one of three verdicts. It's `clear` if nothing comes out, it has
 `crystals` if something does, and it's `uncertain` if the table can't vouch for an answer. On this page,
 a bottle *stays clear* if it's clear at every tenth of a degree from the cold night up to the room's
-usual temperature.
+usual temperature. Its lowest clear storage temperature is the bottom of its *storage range*, an unbroken
+range of clear temperatures, since a bottle has to cool through every one on its way down.
 
 | Option | What it does |
 |-|-|
